@@ -1,0 +1,74 @@
+// A sketch as text, along with the doors and marks that make no difference to its routes.
+//
+//     +   +---+
+//     | S ?   |
+//     + ? +   +
+//     |   | F
+//     +---+---+
+import ./grid { Grid }
+import ./sketch { Sketch, State }
+
+pub data Drawing {
+  sketch: Sketch,
+  doors: Set<Position> = Set(),        // Openings in the outer wall.
+  marks: Map<Position, Text> = Map(),  // What's written in the squares that aren't empty.
+}
+
+// Counts both the paper's lines and the spaces between them, so the top left corner is at (0, 0)
+// and the square A1 is at (1, 1).
+pub data Position { down: Size, across: Size }
+
+// What is at a position. A gap holds its index in the sketch.
+type Piece = corner | square | outer_wall | gap(Size)
+
+// Squares, and the gaps above and below them, take three characters. The rest take one.
+fn Position.is_wide(self) -> Bool { @across % 2 == 1 }
+
+table symbol(state: State, is_wide: Bool) -> Str {
+  :wall      | true  => "---"
+  :wall      | false => "|"
+  :open      | true  => "   "
+  :open      | false => " "
+  :undecided | true  => " ? "
+  :undecided | false => "?"
+}
+
+fn Drawing.piece_at(self, position: Position) -> Piece {
+  Position { down, across } = position
+  grid = @sketch.grid
+  if down % 2 == across % 2 {
+    return if position.is_wide() { :square } else { :corner }
+  }
+
+  if down == 0 or down == 2 * grid.rows or across == 0 or across == 2 * grid.columns {
+    return :outer_wall
+  }
+
+  (row, column) = ((down - 1) / 2, (across - 1) / 2)
+  if position.is_wide() { return :gap(@sketch.gap_below(row, column)) }
+  :gap(@sketch.gap_right_of(row, column))
+}
+
+fn Drawing.text_at(self, position: Position) -> Text {
+  is_wide = position.is_wide()
+  match @piece_at(position) {
+    :corner => "+"
+    :square => @marks.get(position) else "   "
+    :outer_wall => symbol(if @doors.has(position) { :open } else { :wall }, is_wide)
+    :gap(index) => symbol(@sketch.gaps[index].state, is_wide)
+  }
+}
+
+// Returns the lines of a picture that has `text_at` at each position.
+fn draw(grid: Grid, text_at: fn(Position) -> Text) -> List<Text> {
+  List.filled_by(2 * grid.rows + 1, down => {
+    List.filled_by(2 * grid.columns + 1, across => text_at(Position { down, across })).join("")
+  })
+}
+
+fn join_lines(lines: [Text]) -> Text { lines.map(line => "{line.trim_end()}\n").join("") }
+
+// The contents of a sketch's file.
+pub fn Drawing.text(self) -> Text {
+  join_lines(draw(@sketch.grid, position => @text_at(position)))
+}

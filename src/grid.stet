@@ -1,0 +1,26 @@
+// The squared paper. Squares are numbered from 0 in reading order, and named as in a spreadsheet.
+
+// The most that graph.UnionFind can number.
+pub const max_squares = 1 << 32
+
+pub type Length = Int where 1 <= it <= max_squares
+
+pub data Grid { rows: Length, columns: Length } where rows * columns <= max_squares
+
+pub fn Grid.square_count(self) -> Size { @rows * @columns }
+
+pub fn Grid.square_at(self, row: Int, column: Int) -> Size { row * @columns + column }
+
+pub fn Grid.name(self, square: Size) -> Text {
+  "{column_name(square % @columns)}{square / @columns + 1}"
+}
+
+// Column 0 is A, and AA comes after Z.
+pub fn column_name(column: Size) -> Text {
+  letter = Char('A' + u8(column % 26))
+  if column < 26 { "{letter}" } else { "{column_name(column / 26 - 1)}{letter}" }
+}
+
+expect Grid { rows: 2, columns: 3 }.name(0) == "A1"
+expect Grid { rows: 2, columns: 3 }.name(5) == "C2"
+expect [25, 26, 701, 702].map(column => column_name(column)) == ["Z", "AA", "ZZ", "AAA"]

@@ -1,0 +1,42 @@
+// The command line of `mazes`.
+import cli
+import io
+import ./drawing { Drawing }
+import ./grid { Grid, Length, max_squares }
+import ./sketch { Sketch }
+
+// Counts the perfect mazes that fit a half-drawn sketch, and finishes it fairly.
+type Command =
+  | blank(rows: Length, columns: Length)  // print a sketch with every gap undecided
+
+Command is cli.Cli
+
+type TooManySquares {}
+
+const exit_bad_input: u8 = 2
+
+fn run(command: Command) {
+  match command {
+    :blank(rows, columns) => {
+      if rows > max_squares / columns { fail TooManySquares {} }
+      io.write_stdout(Drawing { sketch: Sketch.blank(Grid { rows, columns }) }.text())
+    }
+  }
+}
+
+fn report_error(exit_code: u8, message: Str) -> u8 {
+  io.print_error("mazes: {message}")
+  exit_code
+}
+
+fn main() -> u8 {
+  command = cli.read<Command>("mazes") catch e { return cli.report(e) }
+  run(command) catch failure {
+    return match failure {
+      TooManySquares(_) => report_error(exit_bad_input, "that's too many squares to number")
+      io.Error(e) => report_error(exit_bad_input, "{e.unquoted()}")
+    }
+  }
+
+  0
+}

@@ -1,0 +1,6 @@
+#!/bin/sh
+# Takes a sketch from blank to finished with the built program, $PROGRAM, in an empty folder.
+set -eu
+
+"$PROGRAM" blank 3 3 > sketch
+[ "$(tr -cd '?' < sketch | wc -c)" -eq 12 ]
