@@ -5,6 +5,8 @@
 //     + ? +   +
 //     |   | F
 //     +---+---+
+part parsing
+
 import ./grid { Grid }
 import ./sketch { Sketch, State }
 

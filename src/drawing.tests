@@ -22,3 +22,58 @@ fn sample() -> Drawing {
 test "walls, openings, undecided gaps, doors and marks are all drawn" {
   expect sample().text() == sample_text
 }
+
+test "they're all read back, however an editor has saved the file" {
+  text = each(
+    Text(sample_text),
+    Text(sample_text.trim_end()),
+    sample_text.replace("\n", "  \r\n"),
+    "\u{feff}\n\n{sample_text}\n \n",
+  )
+  expect parse(text) == sample()
+}
+
+type SmallLength = Int where 1 <= it <= 5
+
+test "any sketch reads back as it was drawn" (
+  rows: SmallLength,
+  columns: SmallLength,
+  states: [State; 40],
+) {
+  var sketch = Sketch.blank(Grid { rows, columns })
+  for index in 0..sketch.gaps.size { sketch.set(index, states[index]) }
+  drawing = Drawing { sketch }
+  expect parse(drawing.text()) == drawing
+}
+
+test "a corridor with a door at each end is an empty line" {
+  expect parse("+---+---+\n\n+---+---+").sketch.gaps.map(gap => gap.state) == [:open]
+}
+
+test "damaged text is either refused or read without losing anything" {
+  var text = copy sample_text.bytes
+  text[each(0..text.size)] = each(" \t\n+-|?x\u{e9}".bytes)
+  drawing = parse(text) catch _ { return }
+  expect drawing.text().lines() == text.utf8_lossy().trim().lines().map(line => line.trim_end())
+}
+
+expect parse("") fails SyntaxError { line: 1, column: 1, problem: :no_top_wall }
+expect parse("\n +---+") fails SyntaxError { line: 2, column: 1, problem: :no_top_wall }
+expect parse("+---+\n|   |\n") fails SyntaxError { line: 3, column: 1, problem: :no_bottom_wall }
+expect parse("+---\n|   |\n+---+") fails SyntaxError { line: 1, column: 5, problem: :not_corner }
+expect parse("+---+\n|   ||\n+---+") fails SyntaxError { line: 2, column: 6, problem: :too_long }
+expect parse("+---+\n|   |\n+- -+") fails SyntaxError { line: 3, column: 2, problem: :not_wide_gap }
+
+expect parse("+---+\n!   |\n+---+") fails SyntaxError {
+  line: 2,
+  column: 1,
+  problem: :not_narrow_gap,
+}
+
+expect parse("+---+\n|  |\n+---+") fails SyntaxError { line: 2, column: 2, problem: :not_mark }
+
+expect parse("+---+\n|   ?\n+---+") fails SyntaxError {
+  line: 2,
+  column: 5,
+  problem: :undecided_outer_wall,
+}

@@ -1,11 +1,16 @@
 // The squared paper. Squares are numbered from 0 in reading order, and named as in a spreadsheet.
 
 // The most that graph.UnionFind can number.
-pub const max_squares = 1 << 32
+const max_squares = 1 << 32
 
 pub type Length = Int where 1 <= it <= max_squares
 
 pub data Grid { rows: Length, columns: Length } where rows * columns <= max_squares
+
+pub fn Grid.of_size(rows: Int, columns: Int) -> Grid? {
+  if rows < 1 or columns < 1 or rows > max_squares / columns { return none }
+  Grid { rows, columns }
+}
 
 pub fn Grid.square_count(self) -> Size { @rows * @columns }
 

@@ -2,7 +2,7 @@
 import cli
 import io
 import ./drawing { Drawing }
-import ./grid { Grid, Length, max_squares }
+import ./grid { Grid, Length }
 import ./sketch { Sketch }
 
 // Counts the perfect mazes that fit a half-drawn sketch, and finishes it fairly.
@@ -18,8 +18,8 @@ const exit_bad_input: u8 = 2
 fn run(command: Command) {
   match command {
     :blank(rows, columns) => {
-      if rows > max_squares / columns { fail TooManySquares {} }
-      io.write_stdout(Drawing { sketch: Sketch.blank(Grid { rows, columns }) }.text())
+      grid = Grid.of_size(rows, columns) else fail TooManySquares {}
+      io.write_stdout(Drawing { sketch: Sketch.blank(grid) }.text())
     }
   }
 }
