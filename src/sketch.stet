@@ -33,6 +33,17 @@ pub fn Sketch.gap_below(self, row: Int, column: Int) -> Size {
   @gap_right_of(row, column) + @grid.columns - 1
 }
 
+// The indexes of the gaps on a square's sides.
+pub fn Sketch.gaps_around(self, square: Size) -> List<Size> {
+  (row, column) = (square / @grid.columns, square % @grid.columns)
+  var around = List<Size>()
+  if row > 0 { around.push(@gap_below(row - 1, column)) }
+  if column > 0 { around.push(@gap_right_of(row, column - 1)) }
+  if column < @grid.columns - 1 { around.push(@gap_right_of(row, column)) }
+  if row < @grid.rows - 1 { around.push(@gap_below(row, column)) }
+  around
+}
+
 pub fn Sketch.set(edit self, gap_index: Size, state: State) { @gaps[gap_index].state = state }
 
 test "a gap's index leads to the squares on either side of it" {

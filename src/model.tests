@@ -1,0 +1,87 @@
+// A slow model, written from the words of SPEC.md, and the sketches to try it on. It only uses the
+// program's code to hold a sketch.
+import random
+import ./grid { Grid }
+import ./sketch { Sketch, State }
+
+fn count_routes(maze: Sketch, from: Int, to: Int, edit visited: List<Int>) -> Int {
+  if from == to { return 1 }
+  var routes = 0
+  visited.push(from)
+  for gap in maze.gaps {
+    if gap.state != :open or (gap.first != from and gap.second != from) { continue }
+    next = gap.first + gap.second - from
+    if not visited.has(next) { routes += count_routes(maze, next, to, edit visited) }
+  }
+
+  _ = visited.pop()
+  routes
+}
+
+// "A perfect maze has exactly one route between any two squares."
+pub fn is_perfect(maze: Sketch) -> Bool {
+  var visited = List<Int>()
+  for to in 0..maze.grid.rows * maze.grid.columns {
+    for from in 0..to {
+      if count_routes(maze, from, to, edit visited) != 1 { return false }
+    }
+  }
+
+  true
+}
+
+// Tries every way of deciding the undecided gaps.
+pub fn completions(sketch: Sketch) -> List<Sketch> {
+  index = sketch.gaps.find_where(gap => gap.state == :undecided) else {
+    return if is_perfect(sketch) { [sketch] } else { [] }
+  }
+
+  completions(changed(sketch, index, :wall)) + completions(changed(sketch, index, :open))
+}
+
+pub fn changed(take sketch: Sketch, index: Int, state: State) -> Sketch {
+  sketch.set(index, state)
+  sketch
+}
+
+// Every sketch of up to six squares, and a sample of larger ones.
+pub fn sketches() -> List<Sketch> {
+  var all = List<Sketch>(), rng = random.new(1)
+  for rows in 1..=6 {
+    for columns in 1..=6 / rows { all.append(every_sketch(Grid { rows, columns })) }
+  }
+
+  for _ in 0..150 {
+    grid = Grid { rows: rng.between(3, 5), columns: rng.between(3, 5) }
+    sketch = half_drawn(grid, 9, edit rng)
+    all.push(changed(sketch, rng.below(sketch.gaps.size), State.all[rng.below(3)]))
+  }
+
+  all
+}
+
+fn every_sketch(grid: Grid) -> List<Sketch> {
+  blank = Sketch.blank(grid)
+  var all: List<Sketch> = [blank]
+  for index in 0..blank.gaps.size {
+    all = all.flat_map(sketch => State.all.map(state => changed(sketch, index, state)))
+  }
+
+  all
+}
+
+// Some perfect maze, with this many of its gaps rubbed out.
+pub fn half_drawn(grid: Grid, undecided_count: Size, edit rng: random.Rng) -> Sketch {
+  var sketch = Sketch.blank(grid)
+  var areas = List.filled_by(grid.rows * grid.columns, square => square)
+  var order = List.filled_by(sketch.gaps.size, index => index)
+  rng.shuffle(edit order)
+  for index in order {
+    (kept, merged) = (areas[sketch.gaps[index].first], areas[sketch.gaps[index].second])
+    sketch.set(index, if kept == merged { :wall } else { :open })
+    areas = areas.map(area => if area == merged { kept } else { area })
+  }
+
+  for index in rng.sample(order, undecided_count) { sketch.set(index, :undecided) }
+  sketch
+}

@@ -1,0 +1,106 @@
+// Finds one way to make a sketch into a perfect maze, or the reason that there's none.
+import ./grid { Grid }
+import ./sketch { Sketch }
+
+// A perfect maze, seen from its root, which is square 0. A square's parent is the next one on its
+// route to the root, and its depth is that route's length. The root is its own parent.
+pub data Tree { parents: List<Size>, depths: List<Int> }
+
+pub type Obstacle =
+  // Openings lead through these squares, and back to the first.
+  | ring(List<Size>)
+  | cut_off(List<Size>)  // Walls separate these squares from all the others.
+
+const unreached = -1
+const most_squares_named = 8
+
+// Returns a maze that has all of the sketch's openings and goes through none of its walls, or fails
+// with an Obstacle.
+pub fn fit(sketch: Sketch) -> Tree {
+  tree = grow(sketch)
+  if tree.depths.has(unreached) { fail Obstacle.cut_off(tree.smaller_side()) }
+  for gap in sketch.gaps {
+    if gap.state == :open and not tree.links(gap.first, gap.second) {
+      fail Obstacle.ring(tree.route(gap.first, gap.second))
+    }
+  }
+
+  tree
+}
+
+// Reaches every square that it can. It only goes through an undecided gap when no opening is left
+// to follow, so an opening that it doesn't use closes a loop that's made of openings alone.
+fn grow(sketch: Sketch) -> Tree {
+  count = sketch.grid.square_count()
+  var tree = Tree { parents: List.filled(count, 0), depths: List.filled(count, unreached) }
+  tree.depths[0] = 0
+
+  var frontier = Deque<Size>()
+  queue_exits(sketch, 0, edit frontier)
+  while frontier.pop_front() is some(index) {
+    gap = sketch.gaps[index]
+    (from, to) = if tree.depths[gap.first] == unreached {
+      (gap.second, gap.first)
+    } else {
+      (gap.first, gap.second)
+    }
+
+    if tree.depths[to] != unreached { continue }
+    tree.parents[to] = from
+    tree.depths[to] = tree.depths[from] + 1
+    queue_exits(sketch, to, edit frontier)
+  }
+
+  tree
+}
+
+fn queue_exits(sketch: Sketch, square: Size, edit frontier: Deque<Size>) {
+  for index in sketch.gaps_around(square) {
+    match sketch.gaps[index].state {
+      :open => frontier.push_front(index)
+      :undecided => frontier.push_back(index)
+      :wall => {}
+    }
+  }
+}
+
+fn Tree.links(self, a: Size, b: Size) -> Bool { @parents[a] == b or @parents[b] == a }
+
+fn Tree.route(self, from: Size, to: Size) -> List<Size> {
+  var start = from, end = to, outward = List<Size>(), back = List<Size>()
+  while start != end {
+    if @depths[start] >= @depths[end] {
+      outward.push(start)
+      start = @parents[start]
+    } else {
+      back.push(end)
+      end = @parents[end]
+    }
+  }
+
+  outward + [start] + back.reversed()
+}
+
+// The squares that were reached, or those that weren't, whichever are quicker to find on paper.
+fn Tree.smaller_side(self) -> List<Size> {
+  var inside = List<Size>(), outside = List<Size>()
+  for square, depth in @depths {
+    if depth == unreached { outside.push(square) } else { inside.push(square) }
+  }
+
+  if inside.size < outside.size { inside } else { outside }
+}
+
+pub fn Obstacle.describe(self, grid: Grid) -> Text {
+  match self {
+    :ring(squares) => {
+      names = squares.map(square => grid.name(square))
+      "the openings make a loop, {names.join("-")}-{names[0]}"
+    }
+    :cut_off(squares) => {
+      names = squares.first_items(most_squares_named).map(square => grid.name(square))
+      rest = if squares.size > names.size { " and {squares.size - names.size} more" } else { "" }
+      "the walls cut off {names.join(", ")}{rest} from the other squares"
+    }
+  }
+}

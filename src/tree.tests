@@ -1,0 +1,49 @@
+import ./drawing
+import ./model
+
+fn is_real(obstacle: Obstacle, sketch: Sketch) -> Bool {
+  match obstacle {
+    :ring(squares) => {
+      for i, square in squares {
+        next = squares[(i + 1) % squares.size]
+        ends = (min(square, next), max(square, next))
+        if not sketch.gaps.any(gap => gap.state == :open and (gap.first, gap.second) == ends) {
+          return false
+        }
+      }
+
+      squares.size >= 4 and Set.of(squares).size == squares.size
+    }
+    :cut_off(squares) => {
+      boundary = sketch.gaps.filter(gap => squares.has(gap.first) != squares.has(gap.second))
+      not boundary.is_empty() and boundary.all(gap => gap.state == :wall)
+    }
+  }
+}
+
+test "there's an obstacle just when no maze fits, and it's really there" {
+  for sketch in model.sketches() {
+    mazes = model.completions(sketch)
+    _ = fit(sketch) catch obstacle {
+      expect mazes.is_empty() and is_real(obstacle, sketch)
+      continue
+    }
+
+    expect not mazes.is_empty()
+  }
+}
+
+fn reason(lines: [Str]) -> Text {
+  sketch = drawing.parse(lines.join("\n")).sketch
+  _ = fit(sketch) catch obstacle { return obstacle.describe(sketch.grid) }
+  "none"
+}
+
+test "a reason names the squares to look at" {
+  expect reason(["+---+---+", "|       |", "+   +   +", "|       |", "+---+---+"])
+    == "the openings make a loop, A1-A2-B2-B1-A1"
+  expect reason(["+---+---+", "|   |   |", "+---+ ? +", "|   ?   |", "+---+---+"])
+    == "the walls cut off A1 from the other squares"
+  expect Obstacle.cut_off(List.filled_by(10, i => i)).describe(Grid { rows: 5, columns: 5 })
+    == "the walls cut off A1, B1, C1, D1, E1, A2, B2, C2 and 2 more from the other squares"
+}
