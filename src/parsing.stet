@@ -16,6 +16,8 @@ pub table Problem      | message: Str {
   not_mark             | "a square holds three plain (ASCII) characters, other than + - | and ?"
 }
 
+pub fn SyntaxError.describe(self) -> Text { "line {@line}, column {@column}: {@problem.message}" }
+
 // Blank lines around the drawing are ignored, and so are spaces at the end of a line.
 pub fn parse(text: [u8]) -> Drawing {
   unmarked = text.strip_prefix("\u{feff}") else text

@@ -4,3 +4,4 @@ set -eu
 
 "$PROGRAM" blank 3 3 > sketch
 [ "$(tr -cd '?' < sketch | wc -c)" -eq 12 ]
+[ "$("$PROGRAM" count sketch)" = "192 perfect mazes fit this sketch." ]

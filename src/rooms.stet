@@ -1,0 +1,55 @@
+// Squares that are joined by openings make a room. A perfect completion opens just enough
+// undecided gaps to join all the rooms, so the completions are the spanning trees of this graph.
+import graph
+import ./grid { Grid }
+import ./sketch { Sketch }
+import ./tree
+
+// An undecided gap between two different rooms. Two rooms may have several.
+pub data Link { gap_index: Size, low: Size, high: Size } where low < high
+
+// The links always connect all the rooms.
+pub type Rooms { pub readonly count: Size, pub readonly links: List<Link> }
+
+// Fails with an Obstacle if no maze fits the sketch.
+pub fn Rooms.of_sketch(sketch: Sketch) -> Rooms {
+  _ = tree.fit(sketch)
+
+  grid = sketch.grid
+  var joined = graph.UnionFind.new()
+  for gap in sketch.gaps {
+    if gap.state == :open { _ = joined.union(gap.first, gap.second) }
+  }
+
+  var numbers = Map<Size, Size>()
+  for square in sweep(grid) {
+    room = joined.find(square)
+    if not numbers.has(room) { numbers[room] = numbers.size }
+  }
+
+  room_of = List.filled_by(grid.square_count(), square => {
+    numbers.get(joined.find(square)) else panic("the sweep meets every square")
+  })
+
+  var links = List<Link>()
+  for gap_index, gap in sketch.gaps {
+    (a, b) = (room_of[gap.first], room_of[gap.second])
+    if gap.state == :undecided and a != b {
+      links.push(Link { gap_index, low: min(a, b), high: max(a, b) })
+    }
+  }
+
+  Rooms { count: numbers.size, links }
+}
+
+// Every square, by rows or by columns, whichever are shorter. Numbering the rooms in this order
+// keeps the Laplacian sparse while it's eliminated.
+fn sweep(grid: Grid) -> List<Size> {
+  List.filled_by(grid.square_count(), step => {
+    if grid.columns <= grid.rows {
+      step
+    } else {
+      grid.square_at(step % grid.rows, step / grid.rows)
+    }
+  })
+}
