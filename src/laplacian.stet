@@ -4,7 +4,7 @@
 // between two rooms elsewhere. Without the row and the column of room 0, its determinant is the
 // number of spanning trees.
 import big { Integer }
-import ./rooms { Rooms }
+import ./rooms { Link, Rooms }
 
 // The matrices here are symmetric and sparse, so a row has only the columns up to the diagonal,
 // and only some of those.
@@ -52,6 +52,39 @@ pub fn eliminate(rooms: Rooms) -> Elimination {
 }
 
 pub fn Elimination.tree_count(self) -> big.Nat { as_count(@minors[1]) }
+
+// How many of the spanning trees use each link. That's the total times the resistance between the
+// link's ends, if every link were a resistor of one ohm.
+pub fn Elimination.tree_counts_using(self, links: [Link]) -> List<big.Nat> {
+  adjugate = @adjugate()
+  links.map(link => {
+    high = entry(adjugate[link.high], link.high)
+    if link.low == 0 { return as_count(high) }
+    low = entry(adjugate[link.low], link.low)
+    between = entry(adjugate[link.high], link.low)
+    as_count(high.add(low).sub(between.mul_int(2)))
+  })
+}
+
+// The inverse times the determinant, by Takahashi's recurrence. It only has entries where the
+// elimination does, which covers every link, and costs about as much as one more determinant.
+fn Elimination.adjugate(self) -> List<Row> {
+  var adjugate = List.filled(@rows.size, Map<Size, Integer>())
+  for room in 1..@rows.size {
+    // The diagonal comes last, since it needs the rest of its row.
+    for column in @rows[room].keys().sorted() {
+      var sum = if column == room { @minors[1].mul(@minors[room + 1]) } else { Integer.from_int(0) }
+      for other, factor in @rows[room] {
+        if other == room { continue }
+        sum = sum.sub(factor.mul(entry(adjugate[max(other, column)], min(other, column))))
+      }
+
+      adjugate[room][column] = divide_exactly(sum, @minors[room])
+    }
+  }
+
+  adjugate
+}
 
 fn laplacian(rooms: Rooms) -> List<Row> {
   one = Integer.from_int(1)
