@@ -7,7 +7,7 @@
 //     +---+---+
 part parsing
 
-import ./grid { Grid }
+import ./grid { Grid, column_name }
 import ./sketch { Sketch, State }
 
 pub data Drawing {
@@ -74,3 +74,32 @@ fn join_lines(lines: [Text]) -> Text { lines.map(line => "{line.trim_end()}\n").
 pub fn Drawing.text(self) -> Text {
   join_lines(draw(@sketch.grid, position => @text_at(position)))
 }
+
+// A wider picture, with the names of the rows and columns, and a label in each undecided gap.
+// `labels` has up to three characters for each of the sketch's gaps.
+pub fn Drawing.chart(self, labels: [Text]) -> Text {
+  require labels.size == @sketch.gaps.size
+
+  grid = @sketch.grid
+  picture = draw(grid, position => {
+    if @piece_at(position) is :gap(index) and @sketch.gaps[index].state == :undecided {
+      return centered(labels[index])
+    }
+
+    centered(@text_at(position))
+  })
+
+  margin = "{grid.rows}".size
+  letters = List.filled_by(grid.columns, column => "   {centered(column_name(column))}")
+  var lines: List<Text> = [" ".repeat(margin) + letters.join("")]
+  for down, line in picture {
+    number = if down % 2 == 1 { "{down / 2 + 1}" } else { "" }
+    lines.push(number.pad_start(margin) + extend_walls_to_corners(line))
+  }
+
+  join_lines(lines)
+}
+
+fn centered(text: Str) -> Text { text.pad_start(2).pad_end(3) }
+
+fn extend_walls_to_corners(line: Str) -> Text { line.replace("- +", "--+").replace("+ -", "+--") }

@@ -7,16 +7,23 @@ import ./drawing { Drawing, SyntaxError }
 import ./grid { Grid, Length }
 import ./report
 import ./sketch { Sketch }
+import ./tree { Obstacle }
 
 // Counts the perfect mazes that fit a half-drawn sketch, and finishes it fairly.
 type Command =
-  | blank(rows: Length, columns: Length)  // print a sketch with every gap undecided
-  | count(file: cli.FileOrDash)           // count the perfect mazes that fit
+  | blank(rows: Length, columns: Length)     // print a sketch with every gap undecided
+  | count(file: cli.FileOrDash)              // count the perfect mazes that fit
+  | odds(file: cli.FileOrDash, OddsOptions)  // show the chance that each gap is open
+
+data OddsOptions {
+  counts: Bool,  // also list each gap's exact counts
+}
 
 Command is cli.Cli
 
 type TooManySquares {}
 
+const exit_refused: u8 = 1
 const exit_bad_input: u8 = 2
 
 fn load(path: Path?) -> Drawing { drawing.parse(io.reader_or_stdin(path).read_all()) }
@@ -28,10 +35,16 @@ fn blank(rows: Length, columns: Length) -> Text {
 
 fn count(sketch: Sketch) -> Text {
   total = counting.count(sketch) catch obstacle {
-    return "{report.total_line(Nat.zero())}That's because {obstacle.describe(sketch.grid)}.\n"
+    return "{report.total_line(Nat.zero())}That's because {obstacle.describe()}.\n"
   }
 
   report.total_line(total)
+}
+
+fn odds(paper: Drawing, options: OddsOptions) -> Text {
+  found = counting.odds(paper.sketch)
+  chart = report.odds_chart(paper, found)
+  if options.counts { "{chart}\n{report.counts_table(paper.sketch, found)}" } else { chart }
 }
 
 // Returns what to print.
@@ -39,6 +52,7 @@ fn run(command: Command) -> Text {
   match command {
     :blank(rows, columns) => blank(rows, columns)
     :count(file) => count(load(file.path()).sketch)
+    :odds(file, options) => odds(load(file.path()), options)
   }
 }
 
@@ -51,6 +65,7 @@ fn main() -> u8 {
   command = cli.read<Command>("mazes") catch e { return cli.report(e) }
   io.write_stdout(run(command)) catch failure {
     return match failure {
+      Obstacle(e) => report_error(exit_refused, "no perfect maze fits, because {e.describe()}")
       TooManySquares(_) => report_error(exit_bad_input, "that's too many squares to number")
       SyntaxError(e) => report_error(exit_bad_input, e.describe())
       io.Error(e) => report_error(exit_bad_input, "{e.unquoted()}")

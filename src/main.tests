@@ -57,3 +57,40 @@ test "a sketch that can't be read is reported" with scenarios {
       == CommandResult { exit_code: 2, stderr: "mazes: lost: no such file or folder\n" }
   })
 }
+
+test "odds shows each chance, and the counts behind it" with scenarios {
+  chart = """
+         A     B     C
+      +-----+-----+-----+
+    1 |    73%   73%    |
+      + 73% + 60% + 73% +
+    2 |    73%   73%    |
+      +-----+-----+-----+
+
+    An undecided gap shows its chance of being open, or yes or no if that's certain.
+    15 perfect mazes fit this sketch.
+
+    """
+  counts = """
+    gap    sketch     open  closed  chance
+    A1 B1  undecided    11       4     73%
+    B1 C1  undecided    11       4     73%
+    A1 A2  undecided    11       4     73%
+    B1 B2  undecided     9       6     60%
+    C1 C2  undecided    11       4     73%
+    A2 B2  undecided    11       4     73%
+    B2 C2  undecided    11       4     73%
+
+    """
+  with_sketch(blank_2_by_3, () => {
+    expect run_command("odds sketch") == CommandResult { stdout: chart }
+    expect run_command("odds sketch --counts") == CommandResult { stdout: "{chart}\n{counts}" }
+  })
+}
+
+test "a sketch that no maze fits is refused with the reason" with scenarios {
+  stderr = "mazes: no perfect maze fits, because the walls cut off A1 from the other squares\n"
+  with_sketch(walled_in, () => {
+    expect run_command("odds sketch") == CommandResult { exit_code: 1, stderr }
+  })
+}

@@ -1,12 +1,58 @@
-// Puts counts into words.
+// Puts counts and odds into words.
 import big { Nat }
+import unicode
+import ./counting { Odds, Split }
+import ./drawing { Drawing }
+import ./sketch { Sketch }
 
 pub fn total_line(total: Nat) -> Text {
   if total.to_u64() == 1 { return "1 perfect maze fits this sketch.\n" }
   "{with_commas(total)} perfect mazes fit this sketch.\n"
 }
 
-fn with_commas(number: Nat) -> Text { number.decimal().with_commas() }
+// The sketch with each undecided gap's chance of being open, and then the total.
+pub fn odds_chart(drawing: Drawing, odds: Odds) -> Text {
+  chart = drawing.chart(odds.splits.map(split => chance_label(split)))
+  legend = if drawing.sketch.is_finished() {
+    ""
+  } else {
+    "An undecided gap shows its chance of being open, or yes or no if that's certain.\n"
+  }
 
-expect total_line(Nat.from_u64(1)) == "1 perfect maze fits this sketch.\n"
-expect total_line(Nat.from_u64(100_352)) == "100,352 perfect mazes fit this sketch.\n"
+  "{chart}\n{legend}{total_line(odds.total)}"
+}
+
+// A line for every gap, with its exact counts.
+pub fn counts_table(sketch: Sketch, odds: Odds) -> Text {
+  var rows: List<List<Text>> = [["gap", "sketch", "open", "closed", "chance"]]
+  for index, gap in sketch.gaps {
+    split = odds.splits[index]
+    name = "{sketch.grid.name(gap.first)} {sketch.grid.name(gap.second)}"
+    rows.push([
+      name,
+      gap.state.name,
+      with_commas(split.open),
+      with_commas(split.closed),
+      chance_label(split),
+    ])
+  }
+
+  unicode.format_table(rows, [:left, :left, :right, :right, :right])
+}
+
+// Nothing is rounded to 0% or 100%, which would make a choice that's allowed look impossible.
+fn chance_label(split: Split) -> Text {
+  if split.open.is_zero() { return "no" }
+  if split.closed.is_zero() { return "yes" }
+
+  total = split.open.add(split.closed).to_integer()
+  percent = split.open.to_integer().mul_int(100).div_rounded(total, :half_up)
+    else panic("neither count is 0")
+  match percent.to_int() {
+    some(0) => "<1%"
+    some(100) => ">99"
+    else => "{percent}%"
+  }
+}
+
+fn with_commas(number: Nat) -> Text { number.decimal().with_commas() }

@@ -44,6 +44,8 @@ pub fn Sketch.gaps_around(self, square: Size) -> List<Size> {
   around
 }
 
+pub fn Sketch.is_finished(self) -> Bool { @gaps.all(gap => gap.state != :undecided) }
+
 pub fn Sketch.set(edit self, gap_index: Size, state: State) { @gaps[gap_index].state = state }
 
 test "a gap's index leads to the squares on either side of it" {

@@ -6,10 +6,12 @@ import ./sketch { Sketch }
 // route to the root, and its depth is that route's length. The root is its own parent.
 pub data Tree { parents: List<Size>, depths: List<Int> }
 
-pub type Obstacle =
-  // Openings lead through these squares, and back to the first.
-  | ring(List<Size>)
-  | cut_off(List<Size>)  // Walls separate these squares from all the others.
+// Why no maze fits a sketch.
+pub data Obstacle { kind: ObstacleKind, squares: List<Size>, grid: Grid }
+
+pub type ObstacleKind =
+  | ring     // Openings lead through the squares in turn, and back to the first.
+  | cut_off  // Walls separate the squares from all the others.
 
 const unreached = -1
 const most_squares_named = 8
@@ -18,10 +20,13 @@ const most_squares_named = 8
 // with an Obstacle.
 pub fn fit(sketch: Sketch) -> Tree {
   tree = grow(sketch)
-  if tree.depths.has(unreached) { fail Obstacle.cut_off(tree.smaller_side()) }
+  if tree.depths.has(unreached) {
+    fail Obstacle { kind: :cut_off, squares: tree.smaller_side(), grid: sketch.grid }
+  }
+
   for gap in sketch.gaps {
     if gap.state == :open and not tree.links(gap.first, gap.second) {
-      fail Obstacle.ring(tree.route(gap.first, gap.second))
+      fail Obstacle { kind: :ring, squares: tree.route(gap.first, gap.second), grid: sketch.grid }
     }
   }
 
@@ -91,16 +96,14 @@ fn Tree.smaller_side(self) -> List<Size> {
   if inside.size < outside.size { inside } else { outside }
 }
 
-pub fn Obstacle.describe(self, grid: Grid) -> Text {
-  match self {
-    :ring(squares) => {
-      names = squares.map(square => grid.name(square))
-      "the openings make a loop, {names.join("-")}-{names[0]}"
-    }
-    :cut_off(squares) => {
-      names = squares.first_items(most_squares_named).map(square => grid.name(square))
-      rest = if squares.size > names.size { " and {squares.size - names.size} more" } else { "" }
-      "the walls cut off {names.join(", ")}{rest} from the other squares"
+pub fn Obstacle.describe(self) -> Text {
+  names = @squares.map(square => @grid.name(square))
+  match @kind {
+    :ring => "the openings make a loop, {names.join("-")}-{names[0]}"
+    :cut_off => {
+      listed = names.first_items(most_squares_named)
+      rest = if names.size > listed.size { " and {names.size - listed.size} more" } else { "" }
+      "the walls cut off {listed.join(", ")}{rest} from the other squares"
     }
   }
 }

@@ -2,8 +2,9 @@ import ./drawing
 import ./model
 
 fn is_real(obstacle: Obstacle, sketch: Sketch) -> Bool {
-  match obstacle {
-    :ring(squares) => {
+  squares = obstacle.squares
+  match obstacle.kind {
+    :ring => {
       for i, square in squares {
         next = squares[(i + 1) % squares.size]
         ends = (min(square, next), max(square, next))
@@ -14,7 +15,7 @@ fn is_real(obstacle: Obstacle, sketch: Sketch) -> Bool {
 
       squares.size >= 4 and Set.of(squares).size == squares.size
     }
-    :cut_off(squares) => {
+    :cut_off => {
       boundary = sketch.gaps.filter(gap => squares.has(gap.first) != squares.has(gap.second))
       not boundary.is_empty() and boundary.all(gap => gap.state == :wall)
     }
@@ -35,7 +36,7 @@ test "there's an obstacle just when no maze fits, and it's really there" {
 
 fn reason(lines: [Str]) -> Text {
   sketch = drawing.parse(lines.join("\n")).sketch
-  _ = fit(sketch) catch obstacle { return obstacle.describe(sketch.grid) }
+  _ = fit(sketch) catch obstacle { return obstacle.describe() }
   "none"
 }
 
@@ -44,6 +45,7 @@ test "a reason names the squares to look at" {
     == "the openings make a loop, A1-A2-B2-B1-A1"
   expect reason(["+---+---+", "|   |   |", "+---+ ? +", "|   ?   |", "+---+---+"])
     == "the walls cut off A1 from the other squares"
-  expect Obstacle.cut_off(List.filled_by(10, i => i)).describe(Grid { rows: 5, columns: 5 })
+  squares: List<Size> = List.filled_by(10, i => i)
+  expect Obstacle { kind: :cut_off, squares, grid: Grid { rows: 5, columns: 5 } }.describe()
     == "the walls cut off A1, B1, C1, D1, E1, A2, B2, C2 and 2 more from the other squares"
 }

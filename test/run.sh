@@ -5,3 +5,4 @@ set -eu
 "$PROGRAM" blank 3 3 > sketch
 [ "$(tr -cd '?' < sketch | wc -c)" -eq 12 ]
 [ "$("$PROGRAM" count sketch)" = "192 perfect mazes fit this sketch." ]
+"$PROGRAM" odds sketch --counts | grep -q '^B1 B2  undecided   112      80     58%$'
