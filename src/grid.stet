@@ -20,6 +20,14 @@ pub fn Grid.name(self, square: Size) -> Text {
   "{column_name(square % @columns)}{square / @columns + 1}"
 }
 
+pub fn Grid.square_named(self, name: Str) -> Size? {
+  for square in 0..@square_count() {
+    if @name(square).equals_no_case_ascii(name) { return square }
+  }
+
+  none
+}
+
 // Column 0 is A, and AA comes after Z.
 pub fn column_name(column: Size) -> Text {
   letter = Char('A' + u8(column % 26))

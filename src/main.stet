@@ -2,11 +2,12 @@
 import big { Nat }
 import cli
 import io
+import ./choosing { Choice, NoSuchGap, Refusal }
 import ./counting
 import ./drawing { Drawing, SyntaxError }
 import ./grid { Grid, Length }
 import ./report
-import ./sketch { Sketch }
+import ./sketch { Sketch, State }
 import ./tree { Obstacle }
 
 // Counts the perfect mazes that fit a half-drawn sketch, and finishes it fairly.
@@ -14,6 +15,10 @@ type Command =
   | blank(rows: Length, columns: Length)     // print a sketch with every gap undecided
   | count(file: cli.FileOrDash)              // count the perfect mazes that fit
   | odds(file: cli.FileOrDash, OddsOptions)  // show the chance that each gap is open
+  // draw a wall, as between A1 and B1
+  | wall(file: cli.File, square: Text, neighbor: Text)
+  | open(file: cli.File, square: Text, neighbor: Text)   // make an opening
+  | erase(file: cli.File, square: Text, neighbor: Text)  // make a gap undecided again
 
 data OddsOptions {
   counts: Bool,  // also list each gap's exact counts
@@ -47,12 +52,32 @@ fn odds(paper: Drawing, options: OddsOptions) -> Text {
   if options.counts { "{chart}\n{report.counts_table(paper.sketch, found)}" } else { chart }
 }
 
+// Makes a choice in the sketch's file, and returns what the file then holds.
+fn save_choice(path: Path, choice: Choice) -> Drawing {
+  var saved: Drawing? = none
+  io.update(path, contents => {
+    var paper = drawing.parse(contents else fail io.error(path, :missing))
+    paper.sketch = choosing.apply(paper.sketch, choice)
+    saved = paper
+    paper.text().into_bytes()
+  })
+
+  saved else panic("an update that succeeds has run its closure")
+}
+
+fn choose(path: Path, first: Str, second: Str, state: State) -> Text {
+  count(save_choice(path, Choice { first, second, state }).sketch)
+}
+
 // Returns what to print.
 fn run(command: Command) -> Text {
   match command {
     :blank(rows, columns) => blank(rows, columns)
     :count(file) => count(load(file.path()).sketch)
     :odds(file, options) => odds(load(file.path()), options)
+    :wall(file, square, neighbor) => choose(file.path(), square, neighbor, :wall)
+    :open(file, square, neighbor) => choose(file.path(), square, neighbor, :open)
+    :erase(file, square, neighbor) => choose(file.path(), square, neighbor, :undecided)
   }
 }
 
@@ -66,6 +91,8 @@ fn main() -> u8 {
   io.write_stdout(run(command)) catch failure {
     return match failure {
       Obstacle(e) => report_error(exit_refused, "no perfect maze fits, because {e.describe()}")
+      Refusal(e) => report_error(exit_refused, "refused: {e.describe()}")
+      NoSuchGap(e) => report_error(exit_bad_input, e.describe())
       TooManySquares(_) => report_error(exit_bad_input, "that's too many squares to number")
       SyntaxError(e) => report_error(exit_bad_input, e.describe())
       io.Error(e) => report_error(exit_bad_input, "{e.unquoted()}")

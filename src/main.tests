@@ -1,5 +1,7 @@
 // These tests run the real main on a simulated machine.
-import server/scenarios { CommandResult, run_command }
+import server/scenarios {
+  CommandResult, check_all_or_nothing, check_concurrent, read_file, run_command,
+}
 
 const blank_2_by_3 = """
   +---+---+---+
@@ -93,4 +95,54 @@ test "a sketch that no maze fits is refused with the reason" with scenarios {
   with_sketch(walled_in, () => {
     expect run_command("odds sketch") == CommandResult { exit_code: 1, stderr }
   })
+}
+
+test "choices are saved in the sketch, with its doors and marks" with scenarios {
+  with_sketch("+   +---+\n| S ?   |\n+ ? + ? +\n|   ? F\n+---+---+\n", () => {
+    expect run_command("open sketch a1 a2")
+      == CommandResult { stdout: "3 perfect mazes fit this sketch.\n" }
+    expect run_command("wall sketch A1 B1")
+      == CommandResult { stdout: "1 perfect maze fits this sketch.\n" }
+    expect read_file("sketch") == "+   +---+\n| S |   |\n+   + ? +\n|   ? F\n+---+---+\n"
+    expect run_command("erase sketch B1 A1")
+      == CommandResult { stdout: "3 perfect mazes fit this sketch.\n" }
+  })
+}
+
+test "a choice that can't be made says why, and leaves the file alone" with scenarios {
+  text = "+---+---+---+\r\n|       |   |\r\n+   +   + ? +\r\n|   ?   ?   |\r\n+---+---+---+"
+  no_maze = "refused: with that choice no perfect maze fits, because"
+  with_sketch(text, () => {
+    expect_error("open sketch A2 B2", 1, "{no_maze} the openings make a loop, A1-A2-B2-B1-A1")
+    expect_error("wall sketch C1 C2", 1, "{no_maze} the walls cut off C1 from the other squares")
+    expect_error("open sketch B1 C1", 1, "refused: that gap is already a wall, so erase it first")
+    expect_error("wall sketch A1 B1", 1, "refused: that gap is already open, so erase it first")
+    expect_error("wall sketch C1 D1", 2, "there's no square D1, only A1 to C2")
+    expect_error("wall sketch A1 B2", 2, "A1 and B2 don't share a side")
+    expect_error("wall lost A1 B1", 2, "lost: no such file or folder")
+    expect read_file("sketch") == text and read_file("lost") is none
+  })
+}
+
+fn expect_error(command: Str, exit_code: u8, message: Str) {
+  expect run_command(command) == CommandResult { exit_code, stderr: "mazes: {message}\n" }
+}
+
+// Either wall is allowed alone, but together they would cut off A1.
+table Concurrent | arguments: Str {
+  wall_right     | "wall sketch A1 B1"
+  wall_below     | "wall sketch A1 A2"
+  erase          | "erase sketch A1 B1"
+  count          | "count sketch"
+}
+
+test "two commands at once act as if one ran after the other" (
+  first: Concurrent,
+  second: Concurrent,
+) with scenarios {
+  with_sketch(blank_2_by_3, () => check_concurrent(first.arguments, second.arguments))
+}
+
+test "whatever fails, the file has the old sketch or the new one" with scenarios {
+  with_sketch(blank_2_by_3, () => check_all_or_nothing("wall sketch A1 B1"))
 }

@@ -6,6 +6,10 @@ pub type State = wall | open | undecided
 // `first` is the square to the left of the gap or above it.
 pub data Gap { first: Size, second: Size, state: State = :undecided }
 
+pub fn Gap.joins(self, a: Int, b: Int) -> Bool {
+  (@first == a and @second == b) or (@first == b and @second == a)
+}
+
 // The gaps are in the order that they're met when the drawing is read line by line.
 pub type Sketch { pub readonly grid: Grid, pub readonly gaps: List<Gap> }
 

@@ -6,3 +6,11 @@ set -eu
 [ "$(tr -cd '?' < sketch | wc -c)" -eq 12 ]
 [ "$("$PROGRAM" count sketch)" = "192 perfect mazes fit this sketch." ]
 "$PROGRAM" odds sketch --counts | grep -q '^B1 B2  undecided   112      80     58%$'
+
+[ "$("$PROGRAM" wall sketch A1 B1)" = "56 perfect mazes fit this sketch." ]
+cp sketch before
+code=0
+"$PROGRAM" wall sketch A1 A2 2> err || code=$?
+[ "$code" -eq 1 ]
+grep -q 'cut off A1' err
+cmp before sketch
