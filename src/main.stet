@@ -2,9 +2,11 @@
 import big { Nat }
 import cli
 import io
+import random
 import ./choosing { Choice, NoSuchGap, Refusal }
 import ./counting
 import ./drawing { Drawing, SyntaxError }
+import ./finishing
 import ./grid { Grid, Length }
 import ./report
 import ./sketch { Sketch, State }
@@ -19,9 +21,14 @@ type Command =
   | wall(file: cli.File, square: Text, neighbor: Text)
   | open(file: cli.File, square: Text, neighbor: Text)   // make an opening
   | erase(file: cli.File, square: Text, neighbor: Text)  // make a gap undecided again
+  | finish(file: cli.FileOrDash, FinishOptions)          // print a finished maze, chosen at random
 
 data OddsOptions {
   counts: Bool,  // also list each gap's exact counts
+}
+
+data FinishOptions {
+  seed: Int?,  // any whole number, to get the same maze each time
 }
 
 Command is cli.Cli
@@ -69,6 +76,16 @@ fn choose(path: Path, first: Str, second: Str, state: State) -> Text {
   count(save_choice(path, Choice { first, second, state }).sketch)
 }
 
+fn finish(paper: Drawing, seed: Int?) -> Text {
+  // There are more 8 by 8 mazes than there are seeds, so making up a seed would rule most out.
+  var seeded = seed.map(number => random.new(number))
+  maze = finishing.finish(paper.sketch, n => {
+    if edit seeded is some(rng) { rng.below(n) } else { Random.below(n) }
+  })
+
+  Drawing { ..paper, sketch: maze }.text()
+}
+
 // Returns what to print.
 fn run(command: Command) -> Text {
   match command {
@@ -78,6 +95,7 @@ fn run(command: Command) -> Text {
     :wall(file, square, neighbor) => choose(file.path(), square, neighbor, :wall)
     :open(file, square, neighbor) => choose(file.path(), square, neighbor, :open)
     :erase(file, square, neighbor) => choose(file.path(), square, neighbor, :undecided)
+    :finish(file, options) => finish(load(file.path()), options.seed)
   }
 }
 

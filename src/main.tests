@@ -94,6 +94,7 @@ test "a sketch that no maze fits is refused with the reason" with scenarios {
   stderr = "mazes: no perfect maze fits, because the walls cut off A1 from the other squares\n"
   with_sketch(walled_in, () => {
     expect run_command("odds sketch") == CommandResult { exit_code: 1, stderr }
+    expect run_command("finish sketch") == CommandResult { exit_code: 1, stderr }
   })
 }
 
@@ -145,4 +146,20 @@ test "two commands at once act as if one ran after the other" (
 
 test "whatever fails, the file has the old sketch or the new one" with scenarios {
   with_sketch(blank_2_by_3, () => check_all_or_nothing("wall sketch A1 B1"))
+}
+
+test "finish prints the maze with its doors and marks, and leaves the file alone" with scenarios {
+  text = "+   +---+\n| S |   |\n+ ? + ? +\n|   ? F\n+---+---+\n"
+  with_sketch(text, () => {
+    expect run_command("finish sketch") == CommandResult { stdout: text.replace("?", " ") }
+    expect read_file("sketch") == text
+  })
+}
+
+test "only a seed repeats a maze" with scenarios {
+  with_sketch(blank(8, 8), () => {
+    expect run_command("finish sketch --seed 7") == run_command("finish sketch --seed 7")
+    expect run_command("finish sketch --seed 7") != run_command("finish sketch --seed 8")
+    expect run_command("finish sketch") != run_command("finish sketch")
+  })
 }

@@ -8,6 +8,10 @@ import ./tree
 // An undecided gap between two different rooms. Two rooms may have several.
 pub data Link { gap_index: Size, low: Size, high: Size } where low < high
 
+pub fn Link.other_end(self, room: Size) -> Size {
+  if room == @low { @high } else { @low }
+}
+
 // The links always connect all the rooms.
 pub type Rooms { pub readonly count: Size, pub readonly links: List<Link> }
 

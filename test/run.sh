@@ -14,3 +14,7 @@ code=0
 [ "$code" -eq 1 ]
 grep -q 'cut off A1' err
 cmp before sketch
+
+"$PROGRAM" finish sketch > maze
+[ "$(tr -cd '?' < maze | wc -c)" -eq 0 ]
+[ "$("$PROGRAM" count - < maze)" = "1 perfect maze fits this sketch." ]
