@@ -73,7 +73,7 @@ fn save_choice(path: Path, choice: Choice) -> Drawing {
 }
 
 fn choose(path: Path, first: Str, second: Str, state: State) -> Text {
-  count(save_choice(path, Choice { first, second, state }).sketch)
+  odds(save_choice(path, Choice { first, second, state }), OddsOptions { counts: false })
 }
 
 fn finish(paper: Drawing, seed: Int?) -> Text {

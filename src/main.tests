@@ -98,15 +98,17 @@ test "a sketch that no maze fits is refused with the reason" with scenarios {
   })
 }
 
-test "choices are saved in the sketch, with its doors and marks" with scenarios {
+fn expect_choice(command: Str, total_line: Str) {
+  result = run_command(command)
+  expect result == run_command("odds sketch") and result.stdout.ends_with("\n{total_line}\n")
+}
+
+test "a choice shows the new odds, and is saved along with the doors and marks" with scenarios {
   with_sketch("+   +---+\n| S ?   |\n+ ? + ? +\n|   ? F\n+---+---+\n", () => {
-    expect run_command("open sketch a1 a2")
-      == CommandResult { stdout: "3 perfect mazes fit this sketch.\n" }
-    expect run_command("wall sketch A1 B1")
-      == CommandResult { stdout: "1 perfect maze fits this sketch.\n" }
+    expect_choice("open sketch a1 a2", "3 perfect mazes fit this sketch.")
+    expect_choice("wall sketch A1 B1", "1 perfect maze fits this sketch.")
     expect read_file("sketch") == "+   +---+\n| S |   |\n+   + ? +\n|   ? F\n+---+---+\n"
-    expect run_command("erase sketch B1 A1")
-      == CommandResult { stdout: "3 perfect mazes fit this sketch.\n" }
+    expect_choice("erase sketch B1 A1", "3 perfect mazes fit this sketch.")
   })
 }
 

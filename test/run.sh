@@ -7,7 +7,7 @@ set -eu
 [ "$("$PROGRAM" count sketch)" = "192 perfect mazes fit this sketch." ]
 "$PROGRAM" odds sketch --counts | grep -q '^B1 B2  undecided   112      80     58%$'
 
-[ "$("$PROGRAM" wall sketch A1 B1)" = "56 perfect mazes fit this sketch." ]
+[ "$("$PROGRAM" wall sketch A1 B1 | tail -n 1)" = "56 perfect mazes fit this sketch." ]
 cp sketch before
 code=0
 "$PROGRAM" wall sketch A1 A2 2> err || code=$?
