@@ -3,6 +3,7 @@ import big { Nat }
 import cli
 import io
 import random
+import system
 import ./choosing { Choice, NoSuchGap, Refusal }
 import ./counting
 import ./drawing { Drawing, SyntaxError }
@@ -100,8 +101,7 @@ fn run(command: Command) -> Text {
 }
 
 fn report_error(exit_code: u8, message: Str) -> u8 {
-  io.print_error("mazes: {message}")
-  exit_code
+  io.report(exit_code, "mazes: {system.unquoted_line(message)}")
 }
 
 fn main() -> u8 {

@@ -165,3 +165,10 @@ test "only a seed repeats a maze" with scenarios {
     expect run_command("finish sketch") != run_command("finish sketch")
   })
 }
+
+test "a mistyped name can't send codes to the terminal" with scenarios {
+  with_sketch(blank_2_by_3, () => {
+    result = run_command("wall sketch '\u{1b}[31m' A1")
+    expect result.exit_code == 2 and not result.stderr.contains("\u{1b}")
+  })
+}
