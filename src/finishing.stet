@@ -1,10 +1,16 @@
 // Picks one of the mazes that fit a sketch, each as likely as any other.
+import ./perfect { completes }
 import ./rooms { Link, Rooms }
 import ./sketch { Sketch }
 
 // `random_below(n)` has to give each number from 0 to n - 1 the same chance. If no maze fits, this
 // fails with the Obstacle that says why.
 pub fn finish(sketch: Sketch, random_below: fn(Int) -> Int) -> Sketch {
+  // A finished maze keeps every wall and opening that was drawn.
+  claim if succeeds {
+    result.grid == sketch.grid and completes(result.gaps, sketch.gaps)
+  }
+
   var is_chosen = List.filled(sketch.gaps.size, false)
   for link in random_spanning_tree(Rooms.of_sketch(sketch), random_below) {
     is_chosen[link.gap_index] = true

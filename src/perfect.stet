@@ -1,0 +1,46 @@
+// What it means for a maze to be perfect, and to complete a sketch. Only claims use these.
+import ./sketch { Gap }
+
+pub spec data Route { squares: List<Int> }
+
+pub spec fn has_opening(gaps: [Gap], a: Int, b: Int) -> Bool {
+  any gap in gaps {
+    gap.state == :open
+      and ((gap.first == a and gap.second == b) or (gap.first == b and gap.second == a))
+  }
+}
+
+// A route goes from square to square through openings, and never visits one twice.
+pub spec fn is_route(gaps: [Gap], squares: [Int], from: Int, to: Int) -> Bool {
+  squares.size > 0
+    and squares[0] == from
+    and squares[squares.size - 1] == to
+    and every i in 1..squares.size { has_opening(gaps, squares[i - 1], squares[i]) }
+    and every i in 0..squares.size {
+      every j in 0..i { squares[i] != squares[j] }
+    }
+}
+
+pub spec fn has_exactly_one_route(gaps: [Gap], from: Int, to: Int) -> Bool {
+  any route: Route {
+    is_route(gaps, route.squares, from, to) and every other: Route {
+      if is_route(gaps, other.squares, from, to) { other.squares == route.squares }
+    }
+  }
+}
+
+pub spec fn is_perfect(gaps: [Gap], square_count: Int) -> Bool {
+  every from in 0..square_count {
+    every to in 0..square_count { has_exactly_one_route(gaps, from, to) }
+  }
+}
+
+// The maze decides each of the sketch's gaps, and keeps its walls and openings.
+pub spec fn completes(maze: [Gap], sketch: [Gap]) -> Bool {
+  maze.size == sketch.size and every i in 0..sketch.size {
+    maze[i].first == sketch[i].first
+      and maze[i].second == sketch[i].second
+      and maze[i].state != :undecided
+      and (sketch[i].state == :undecided or maze[i].state == sketch[i].state)
+  }
+}
