@@ -12,6 +12,7 @@ pub fn Gap.joins(self, a: Int, b: Int) -> Bool {
 
 // The gaps are in the order that they're met when the drawing is read line by line.
 pub type Sketch { pub readonly grid: Grid, pub readonly gaps: List<Gap> }
+  claim every gap in @gaps { gap.first < gap.second < @grid.rows * @grid.columns }
 
 pub fn Sketch.blank(grid: Grid) -> Sketch {
   var gaps = List<Gap>()
@@ -51,6 +52,16 @@ pub fn Sketch.gaps_around(self, square: Size) -> List<Size> {
 pub fn Sketch.is_finished(self) -> Bool { @gaps.all(gap => gap.state != :undecided) }
 
 pub fn Sketch.set(edit self, gap_index: Size, state: State) { @gaps[gap_index].state = state }
+
+// Opens the undecided gaps that pass the test, and makes walls of the others.
+pub fn Sketch.completed(self, should_open: fn(Gap) -> Bool) -> Sketch {
+  gaps = @gaps.map(gap => {
+    if gap.state != :undecided { return gap }
+    Gap { ..gap, state: if should_open(gap) { :open } else { :wall } }
+  })
+
+  Sketch { grid: @grid, gaps }
+}
 
 test "a gap's index leads to the squares on either side of it" {
   sketch = Sketch.blank(Grid { rows: 3, columns: 4 })

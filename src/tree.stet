@@ -1,10 +1,13 @@
 // Finds one way to make a sketch into a perfect maze, or the reason that there's none.
+part proofs/tree
+
 import ./grid { Grid }
-import ./sketch { Sketch }
+import ./perfect { Route, completes, has_exactly_one_route, has_opening, is_perfect, is_route }
+import ./sketch { Gap, Sketch }
 
 // A perfect maze, seen from its root, which is square 0. A square's parent is the next one on its
 // route to the root, and its depth is that route's length. The root is its own parent.
-pub data Tree { parents: List<Size>, depths: List<Int> }
+data Tree { parents: List<Size>, depths: List<Int> }
 
 // Why no maze fits a sketch.
 pub data Obstacle { kind: ObstacleKind, squares: List<Size>, grid: Grid }
@@ -16,9 +19,16 @@ pub type ObstacleKind =
 const unreached = -1
 const most_squares_named = 8
 
-// Returns a maze that has all of the sketch's openings and goes through none of its walls, or fails
-// with an Obstacle.
-pub fn fit(sketch: Sketch) -> Tree {
+// Returns some perfect completion of the sketch, always the same one, or fails with an Obstacle.
+pub fn fit(sketch: Sketch) -> Sketch {
+  claim if succeeds {
+    result.grid == sketch.grid and completes(result.gaps, sketch.gaps)
+  }
+
+  claim if succeeds {
+    is_perfect(result.gaps, sketch.grid.rows * sketch.grid.columns)
+  }
+
   tree = grow(sketch)
   if tree.depths.has(unreached) {
     fail Obstacle { kind: :cut_off, squares: tree.smaller_side(), grid: sketch.grid }
@@ -30,27 +40,34 @@ pub fn fit(sketch: Sketch) -> Tree {
     }
   }
 
-  tree
+  maze = sketch.completed(gap => tree.links(gap.first, gap.second))
+  prove tree.is_rooted()
+  prove every square in 1..tree.parents.size {
+    has_opening(maze.gaps, square, tree.parents[square])
+  }
+
+  proof tree_is_perfect(tree, maze.gaps)
+  maze
 }
 
 // Reaches every square that it can. It only goes through an undecided gap when no opening is left
 // to follow, so an opening that it doesn't use closes a loop that's made of openings alone.
 fn grow(sketch: Sketch) -> Tree {
+  claim result.parents.size == sketch.grid.square_count() and result.is_growing_in(sketch.gaps)
+
   count = sketch.grid.square_count()
   var tree = Tree { parents: List.filled(count, 0), depths: List.filled(count, unreached) }
   tree.depths[0] = 0
 
-  var frontier = Deque<Size>()
+  var frontier = Deque<Gap>()
   queue_exits(sketch, 0, edit frontier)
-  while frontier.pop_front() is some(index) {
-    gap = sketch.gaps[index]
-    (from, to) = if tree.depths[gap.first] == unreached {
-      (gap.second, gap.first)
-    } else {
-      (gap.first, gap.second)
-    }
+  while frontier.pop_front() is some(gap) {
+    invariant are_passable(frontier, sketch.gaps)
+    invariant tree.parents.size == count and tree.is_growing_in(sketch.gaps)
 
-    if tree.depths[to] != unreached { continue }
+    Gap { first, second, .. } = gap
+    if tree.has_reached(first) == tree.has_reached(second) { continue }
+    (from, to) = if tree.has_reached(first) { (first, second) } else { (second, first) }
     tree.parents[to] = from
     tree.depths[to] = tree.depths[from] + 1
     queue_exits(sketch, to, edit frontier)
@@ -59,15 +76,21 @@ fn grow(sketch: Sketch) -> Tree {
   tree
 }
 
-fn queue_exits(sketch: Sketch, square: Size, edit frontier: Deque<Size>) {
+fn queue_exits(sketch: Sketch, square: Size, edit frontier: Deque<Gap>) {
+  proved require are_passable(frontier, sketch.gaps)
+  claim are_passable(frontier, sketch.gaps)
+
   for index in sketch.gaps_around(square) {
-    match sketch.gaps[index].state {
-      :open => frontier.push_front(index)
-      :undecided => frontier.push_back(index)
+    gap = sketch.gaps[index]
+    match gap.state {
+      :open => frontier.push_front(gap)
+      :undecided => frontier.push_back(gap)
       :wall => {}
     }
   }
 }
+
+fn Tree.has_reached(self, square: Size) -> Bool { @depths[square] != unreached }
 
 fn Tree.links(self, a: Size, b: Size) -> Bool { @parents[a] == b or @parents[b] == a }
 

@@ -25,12 +25,12 @@ fn is_real(obstacle: Obstacle, sketch: Sketch) -> Bool {
 test "there's an obstacle just when no maze fits, and it's really there" {
   for sketch in model.sketches() {
     mazes = model.completions(sketch)
-    _ = fit(sketch) catch obstacle {
+    maze = fit(sketch) catch obstacle {
       expect mazes.is_empty() and is_real(obstacle, sketch)
       continue
     }
 
-    expect not mazes.is_empty()
+    expect mazes.has(maze)
   }
 }
 
