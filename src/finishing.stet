@@ -1,7 +1,8 @@
 // Picks one of the mazes that fit a sketch, each as likely as any other.
-import ./perfect { completes }
+import ./perfect { completes, is_perfect }
 import ./rooms { Link, Rooms }
 import ./sketch { Sketch }
+import ./tree
 
 // `random_below(n)` has to give each number from 0 to n - 1 the same chance. If no maze fits, this
 // fails with the Obstacle that says why.
@@ -11,19 +12,17 @@ pub fn finish(sketch: Sketch, random_below: fn(Int) -> Int) -> Sketch {
     result.grid == sketch.grid and completes(result.gaps, sketch.gaps)
   }
 
-  var is_chosen = List.filled(sketch.gaps.size, false)
-  for link in random_spanning_tree(Rooms.of_sketch(sketch), random_below) {
-    is_chosen[link.gap_index] = true
+  // It has exactly one route between any two squares.
+  claim if succeeds {
+    is_perfect(result.gaps, sketch.grid.rows * sketch.grid.columns)
   }
 
-  var maze = copy sketch
-  for index, gap in sketch.gaps {
-    if gap.state == :undecided {
-      maze.set(index, if is_chosen[index] { :open } else { :wall })
-    }
-  }
+  links = random_spanning_tree(Rooms.of_sketch(sketch), random_below)
+  chosen = Set.of(links.map(link => sketch.gaps[link.gap_index]))
+  maze = sketch.completed(gap => chosen.has(gap))
 
-  maze
+  // Nothing is left to decide, so this only checks the maze, and gives it back.
+  tree.fit(maze) catch _ { panic("a spanning tree of the rooms makes a perfect maze") }
 }
 
 // Wilson's algorithm. The better-known ways to make a maze, such as a depth-first search or
