@@ -1,5 +1,6 @@
 // Deciding one gap at a time.
-import ./sketch { Sketch, State }
+import ./perfect { has_perfect_completion }
+import ./sketch { Gap, Sketch, State }
 import ./tree { Obstacle }
 
 // What's wanted of the gap between two squares, which are named as they were typed. To choose
@@ -14,6 +15,14 @@ pub type Refusal = already_wall | already_open | leaves_no_maze(Obstacle)
 
 // Returns the sketch with the choice made, or fails with a NoSuchGap or a Refusal.
 pub fn apply(sketch: Sketch, choice: Choice) -> Sketch {
+  // A wall or an opening is only accepted if some perfect maze still fits.
+  claim if succeeds and choice.state != :undecided { has_perfect_completion(result) }
+
+  // Nothing that's drawn is lost, except by erasing it.
+  claim if succeeds and choice.state != :undecided {
+    every i, gap in sketch.gaps { gap.state == :undecided or result.gaps[i] == gap }
+  }
+
   decide(sketch, find_gap(sketch, choice.first, choice.second), choice.state)
 }
 
@@ -30,6 +39,15 @@ fn find_square(sketch: Sketch, name: Str) -> Size {
 }
 
 fn decide(sketch: Sketch, gap_index: Size, state: State) -> Sketch {
+  require gap_index < sketch.gaps.size
+
+  // A choice changes only its gap.
+  claim if succeeds {
+    result.grid == sketch.grid
+      and result.gaps
+        == sketch.gaps.with_item_at(gap_index, Gap { ..sketch.gaps[gap_index], state })
+  }
+
   var next = copy sketch
   next.set(gap_index, state)
 

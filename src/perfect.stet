@@ -1,5 +1,5 @@
 // What it means for a maze to be perfect, and to complete a sketch. Only claims use these.
-import ./sketch { Gap }
+import ./sketch { Gap, Sketch }
 
 pub spec data Route { squares: List<Int> }
 
@@ -42,5 +42,12 @@ pub spec fn completes(maze: [Gap], sketch: [Gap]) -> Bool {
       and maze[i].second == sketch[i].second
       and maze[i].state != :undecided
       and (sketch[i].state == :undecided or maze[i].state == sketch[i].state)
+  }
+}
+
+pub spec fn has_perfect_completion(sketch: Sketch) -> Bool {
+  any maze: Sketch {
+    completes(maze.gaps, sketch.gaps)
+      and is_perfect(maze.gaps, sketch.grid.rows * sketch.grid.columns)
   }
 }
