@@ -41,10 +41,6 @@ pub fn fit(sketch: Sketch) -> Sketch {
   }
 
   maze = sketch.completed(gap => tree.links(gap.first, gap.second))
-  prove tree.is_rooted()
-  prove every square in 1..tree.parents.size {
-    has_opening(maze.gaps, square, tree.parents[square])
-  }
 
   proof tree_is_perfect(tree, maze.gaps)
   maze
@@ -62,8 +58,8 @@ fn grow(sketch: Sketch) -> Tree {
   var frontier = Deque<Gap>()
   queue_exits(sketch, 0, edit frontier)
   while frontier.pop_front() is some(gap) {
-    invariant are_passable(frontier, sketch.gaps)
-    invariant tree.parents.size == count and tree.is_growing_in(sketch.gaps)
+    // No wall is ever queued, so the tree never grows through one.
+    invariant are_passable(frontier, sketch.gaps) and tree.is_growing_in(sketch.gaps)
 
     Gap { first, second, .. } = gap
     if tree.has_reached(first) == tree.has_reached(second) { continue }

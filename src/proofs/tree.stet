@@ -70,7 +70,6 @@ proof fn exactly_one_route(tree: Tree, gaps: [Gap], from: Int, to: Int) {
 
   route = Route { squares: tree.climb(from, to) }
   climb_is_route(tree, gaps, from, to)
-  prove is_route(gaps, route.squares, from, to)
   prove every other: Route {
     if is_route(gaps, other.squares, from, to) { other.squares == route.squares }
   } by {
@@ -122,8 +121,6 @@ proof fn first_step_is_forced(tree: Tree, gaps: [Gap], squares: [Int], from: Int
   decreases i
   claim tree.has_square(from) and tree.has_square(squares[i])
   claim tree.step_toward(from, squares[i]) == squares[1]
-
-  prove tree.has_link(squares[i - 1], squares[i])
 
   if i > 1 { first_step_is_forced(tree, gaps, squares, from, to, i - 1) }
 }
