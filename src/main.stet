@@ -1,5 +1,4 @@
 // The command line of `mazes`.
-import big { Nat }
 import cli
 import io
 import random
@@ -47,11 +46,7 @@ fn blank(rows: Length, columns: Length) -> Text {
 }
 
 fn count(sketch: Sketch) -> Text {
-  total = counting.count(sketch) catch obstacle {
-    return "{report.total_line(Nat.zero())}That's because {obstacle.describe()}.\n"
-  }
-
-  report.total_line(total)
+  report.total_line(counting.count(sketch)) catch obstacle { report.no_mazes(obstacle) }
 }
 
 fn odds(paper: Drawing, options: OddsOptions) -> Text {
@@ -74,7 +69,10 @@ fn save_choice(path: Path, choice: Choice) -> Drawing {
 }
 
 fn choose(path: Path, first: Str, second: Str, state: State) -> Text {
-  odds(save_choice(path, Choice { first, second, state }), OddsOptions { counts: false })
+  paper = save_choice(path, Choice { first, second, state })
+
+  // An erasure has succeeded even if there's still no maze to give odds for.
+  odds(paper, OddsOptions { counts: false }) catch obstacle { report.no_mazes(obstacle) }
 }
 
 fn finish(paper: Drawing, seed: Int?) -> Text {

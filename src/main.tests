@@ -172,3 +172,12 @@ test "a mistyped name can't send codes to the terminal" with scenarios {
     expect result.exit_code == 2 and not result.stderr.contains("\u{1b}")
   })
 }
+
+test "an erasure succeeds even if no maze fits yet" with scenarios {
+  with_sketch("+---+---+---+\n|   |   |   |\n+---+---+---+\n", () => {
+    result = run_command("erase sketch B1 C1")
+    expect result == CommandResult { stdout: run_command("count sketch").stdout }
+    expect read_file("sketch") == walled_in
+    expect_choice("erase sketch A1 B1", "1 perfect maze fits this sketch.")
+  })
+}

@@ -4,10 +4,15 @@ import unicode
 import ./counting { Odds, Split }
 import ./drawing { Drawing }
 import ./sketch { Sketch }
+import ./tree { Obstacle }
 
 pub fn total_line(total: Nat) -> Text {
   if total.to_u64() == 1 { return "1 perfect maze fits this sketch.\n" }
   "{with_commas(total)} perfect mazes fit this sketch.\n"
+}
+
+pub fn no_mazes(obstacle: Obstacle) -> Text {
+  "{total_line(Nat.zero())}That's because {obstacle.describe()}.\n"
 }
 
 // The sketch with each undecided gap's chance of being open, and then the total.
