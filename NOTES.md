@@ -12,3 +12,16 @@
 4. The count is exactly the number of perfect mazes that fit our sketch, however large it is.
 5. Each gap's open and closed counts add up to the total.
 6. Every maze that fits is as likely to be picked as any other.
+
+## Other rules
+- Erasing is never refused, even if no maze fits afterward, since mending a sketch may take several erasures.
+- Choosing what's already drawn is accepted, as long as some maze fits.
+- If no maze fits, `count` prints 0 and the reason, and succeeds. `odds` and `finish` give the reason and exit with 1, as a refused choice does. A wrong command line, square or file exits with 2.
+- A reason names one loop, or the smaller side of a wall that splits the sketch, listing up to eight of that side's squares. If there's both, it names the wall.
+- A chance is rounded to the nearest percent, with halves going up. One that would round to 0 or 100 without being certain is shown as `<1%` or `>99`.
+- A mark is up to three ASCII characters other than `+`, `-`, `|` and `?`, so that a misplaced wall is an error and not an opening.
+- Blank lines around a sketch, spaces at the ends of lines, CR LF and a byte-order mark are accepted, and are dropped when a choice is saved. A line that ends early goes on with openings.
+- A gap's squares may be given in either order and either case. Column AA comes after Z.
+- `count`, `odds` and `finish` read standard input if the file is `-`.
+- A seed has 64 bits, so with `--seed` most mazes of a large sketch can't come up. Without it, all can.
+- A sketch can have up to 2^32 squares, though time or memory runs out long before that.

@@ -1,0 +1,7 @@
++   +---+---+---+
+| S     ?   ?   |
++ ? +---+ ? + ? +
+|   ?   ?   |   |
++ ? +   + ? + ? +
+|   ?   ?   ? F
++---+---+---+---+
