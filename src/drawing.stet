@@ -35,7 +35,24 @@ table symbol(state: State, is_wide: Bool) -> Str {
   :undecided | false => "?"
 }
 
+// The number of the square that's drawn at a position, whose two parts are then both odd.
+spec fn square_drawn_at(grid: Grid, down: Int, across: Int) -> Int {
+  down / 2 * grid.columns + across / 2
+}
+
 fn Drawing.piece_at(self, position: Position) -> Piece {
+  // A gap is drawn, and read, between its own two squares.
+  claim if result is :gap(index)
+      and position.down <= 2 * @sketch.grid.rows
+      and position.across <= 2 * @sketch.grid.columns {
+    (rise, run) = if position.is_wide() { (1, 0) } else { (0, 1) }
+    @sketch.has_gap_at(
+      index,
+      square_drawn_at(@sketch.grid, position.down - rise, position.across - run),
+      square_drawn_at(@sketch.grid, position.down + rise, position.across + run),
+    )
+  }
+
   Position { down, across } = position
   grid = @sketch.grid
   if down % 2 == across % 2 {

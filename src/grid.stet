@@ -16,6 +16,18 @@ pub fn Grid.square_count(self) -> Size { @rows * @columns }
 
 pub fn Grid.square_at(self, row: Int, column: Int) -> Size { row * @columns + column }
 
+pub spec fn Grid.has_square(self, square: Int) -> Bool { 0 <= square < @rows * @columns }
+
+// The two squares share a side: `second` is just to the right of `first`, or just below it.
+pub spec fn Grid.are_neighbors(self, first: Int, second: Int) -> Bool {
+  opaque
+
+  (down, across) = (second / @columns - first / @columns, second % @columns - first % @columns)
+  @has_square(first)
+    and @has_square(second)
+    and ((down == 0 and across == 1) or (down == 1 and across == 0))
+}
+
 pub fn Grid.name(self, square: Size) -> Text {
   "{column_name(square % @columns)}{square / @columns + 1}"
 }
