@@ -1,11 +1,17 @@
 // How many perfect mazes fit a sketch.
 import big { Nat }
 import ./laplacian
+import ./perfect { has_perfect_completion }
 import ./rooms { Rooms }
 import ./sketch { Sketch }
 
 // If no maze fits, this fails with the Obstacle that says why.
-pub fn count(sketch: Sketch) -> Nat { laplacian.eliminate(Rooms.of_sketch(sketch)).tree_count() }
+pub fn count(sketch: Sketch) -> Nat {
+  claim fails == not has_perfect_completion(sketch)
+  claim if fails obstacle { obstacle.is_in(sketch) }
+
+  laplacian.eliminate(Rooms.of_sketch(sketch)).tree_count()
+}
 
 // In how many of the mazes a gap is open, and in how many it's a wall.
 pub data Split { open: Nat, closed: Nat }
@@ -17,6 +23,8 @@ pub type Odds { pub readonly total: Nat, pub readonly splits: List<Split> }
 
 // If no maze fits, this fails with the Obstacle that says why.
 pub fn odds(sketch: Sketch) -> Odds {
+  claim fails == not has_perfect_completion(sketch)
+  claim if fails obstacle { obstacle.is_in(sketch) }
   claim if succeeds { result.splits.size == sketch.gaps.size }
 
   rooms = Rooms.of_sketch(sketch)

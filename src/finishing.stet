@@ -1,5 +1,5 @@
 // Picks one of the mazes that fit a sketch, each as likely as any other.
-import ./perfect { completes, is_perfect }
+import ./perfect { completes, has_perfect_completion, is_perfect }
 import ./rooms { Link, Rooms }
 import ./sketch { Sketch }
 import ./tree
@@ -16,6 +16,10 @@ pub fn finish(sketch: Sketch, random_below: fn(Int) -> Int) -> Sketch {
   claim if succeeds {
     is_perfect(result.gaps, sketch.grid.rows * sketch.grid.columns)
   }
+
+  // It's only refused if no perfect maze fits, and then for a reason that's true.
+  claim fails == not has_perfect_completion(sketch)
+  claim if fails obstacle { obstacle.is_in(sketch) }
 
   links = random_spanning_tree(Rooms.of_sketch(sketch), random_below)
   chosen = Set.of(links.map(link => sketch.gaps[link.gap_index]))

@@ -1,4 +1,5 @@
-// What it means for a maze to be perfect, and to complete a sketch. Only claims use these.
+// What it means for a maze to be perfect, to complete a sketch, and for a sketch to have a loop or
+// a part that's walled off. Only claims use these.
 import ./sketch { Gap, Sketch }
 
 pub spec data Route { squares: List<Int> }
@@ -50,4 +51,21 @@ pub spec fn has_perfect_completion(sketch: Sketch) -> Bool {
     completes(maze.gaps, sketch.gaps)
       and is_perfect(maze.gaps, sketch.grid.rows * sketch.grid.columns)
   }
+}
+
+// Openings lead through three or more different squares in turn, and back to the first.
+pub spec fn is_ring(gaps: [Gap], squares: [Int]) -> Bool {
+  squares.size >= 3
+    and is_route(gaps, squares, squares[0], squares[squares.size - 1])
+    and has_opening(gaps, squares[squares.size - 1], squares[0])
+}
+
+// These are some of the squares but not all, and every gap between them and the others is a wall.
+pub spec fn is_cut_off(sketch: Sketch, squares: [Int]) -> Bool {
+  squares.size > 0
+    and (every square in squares { sketch.grid.has_square(square) })
+    and (any other in 0..sketch.grid.rows * sketch.grid.columns { not squares.has(other) })
+    and every gap in sketch.gaps {
+      if squares.has(gap.first) != squares.has(gap.second) { gap.state == :wall }
+    }
 }

@@ -94,10 +94,9 @@ pub fn Sketch.gap_below(self, row: Int, column: Int) -> Size {
 
 // The indexes of the gaps on a square's sides.
 pub fn Sketch.gaps_around(self, square: Size) -> List<Size> {
-  claim if @grid.has_square(square) {
-    every index in result { @gaps.get(index) is some(gap) and gap.touches(square) }
-  }
-
+  proved require @grid.has_square(square)
+  claim never panics
+  claim every index in result { @gaps.get(index) is some(gap) and gap.touches(square) }
   claim every index, gap in @gaps {
     if gap.touches(square) { result.has(index) }
   }

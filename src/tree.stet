@@ -1,13 +1,22 @@
 // Finds one way to make a sketch into a perfect maze, or the reason that there's none.
-part proofs/tree
+part proofs/tree, proofs/obstacles
 
 import ./grid { Grid }
-import ./perfect { Route, completes, has_exactly_one_route, has_opening, is_perfect, is_route }
+import ./perfect {
+  Route, completes, has_exactly_one_route, has_opening, has_perfect_completion, is_cut_off,
+  is_perfect, is_ring, is_route,
+}
 import ./sketch { Gap, Sketch }
 
 // A perfect maze, seen from its root, which is square 0. A square's parent is the next one on its
 // route to the root, and its depth is that route's length. The root is its own parent.
-data Tree { parents: List<Size>, depths: List<Int> }
+data Tree {
+  parents: List<Size>,
+  depths: List<Int>,
+  // Squares that are joined by openings make a room. This has, for each square, the square of its
+  // room that was reached first.
+  entrances: ProofOnly<List<Size>>,
+}
 
 // Why no maze fits a sketch.
 pub data Obstacle { kind: ObstacleKind, squares: List<Size>, grid: Grid }
@@ -15,6 +24,14 @@ pub data Obstacle { kind: ObstacleKind, squares: List<Size>, grid: Grid }
 pub type ObstacleKind =
   | ring     // Openings lead through the squares in turn, and back to the first.
   | cut_off  // Walls separate the squares from all the others.
+
+// The obstacle can be found on the paper, just as its description says.
+pub spec fn Obstacle.is_in(self, sketch: Sketch) -> Bool {
+  @grid == sketch.grid and match @kind {
+    :ring => is_ring(sketch.gaps, @squares)
+    :cut_off => is_cut_off(sketch, @squares)
+  }
+}
 
 const unreached = -1
 const most_squares_named = 8
@@ -29,14 +46,27 @@ pub fn fit(sketch: Sketch) -> Sketch {
     is_perfect(result.gaps, sketch.grid.rows * sketch.grid.columns)
   }
 
+  // A sketch is only refused if no perfect maze fits it, and the reason that's given is true.
+  claim fails == not has_perfect_completion(sketch)
+  claim if fails obstacle { obstacle.is_in(sketch) }
+
+  // It always gives one answer or the other.
+  claim terminates
+  claim never panics
+
   tree = grow(sketch)
   if tree.depths.has(unreached) {
-    fail Obstacle { kind: :cut_off, squares: tree.smaller_side(), grid: sketch.grid }
+    squares = tree.smaller_side()
+    proof cut_leaves_no_maze(sketch, squares)
+    fail Obstacle { kind: :cut_off, squares, grid: sketch.grid }
   }
 
   for gap in sketch.gaps {
     if gap.state == :open and not tree.links(gap.first, gap.second) {
-      fail Obstacle { kind: :ring, squares: tree.route(gap.first, gap.second), grid: sketch.grid }
+      squares = tree.route(gap.first, gap.second)
+      proof climb_stays_in_room(tree, sketch.gaps, gap.first, gap.second)
+      proof ring_leaves_no_maze(sketch, squares)
+      fail Obstacle { kind: :ring, squares, grid: sketch.grid }
     }
   }
 
@@ -50,22 +80,57 @@ pub fn fit(sketch: Sketch) -> Sketch {
 // to follow, so an opening that it doesn't use closes a loop that's made of openings alone.
 fn grow(sketch: Sketch) -> Tree {
   claim result.parents.size == sketch.grid.square_count() and result.is_growing_in(sketch.gaps)
+  claim every gap in sketch.gaps {
+    if result.is_exit(gap) { gap.state == :wall }
+  }
+
+  claim result.has_entrances_in(sketch.gaps) and result.keeps_rooms_whole(sketch.gaps)
 
   count = sketch.grid.square_count()
-  var tree = Tree { parents: List.filled(count, 0), depths: List.filled(count, unreached) }
+  var tree = Tree {
+    parents: List.filled(count, 0),
+    depths: List.filled(count, unreached),
+    entrances: proof_only(List.filled(count, 0)),
+  }
+
   tree.depths[0] = 0
 
+  spec var entrance = 0
   var frontier = Deque<Gap>()
   queue_exits(sketch, 0, edit frontier)
   while frontier.pop_front() is some(gap) {
+    decreases (tree.unreached_count(), frontier.size)
+
     // No wall is ever queued, so the tree never grows through one.
     invariant are_passable(frontier, sketch.gaps) and tree.is_growing_in(sketch.gaps)
+    invariant tree.parents.size == count
+    invariant every depth in tree.depths { depth + tree.unreached_count() < count }
+
+    // Every way onward is queued, with the openings first, so one room is filled at a time.
+    invariant has_openings_first(frontier)
+    invariant every exit in sketch.gaps {
+      if tree.is_exit(exit) and exit.state != :wall { frontier.has(exit) }
+    }
+
+    invariant tree.has_entrances_in(sketch.gaps) and tree.keeps_rooms_whole(sketch.gaps)
+    invariant tree.is_filling(sketch.gaps, entrance)
 
     Gap { first, second, .. } = gap
     if tree.has_reached(first) == tree.has_reached(second) { continue }
     (from, to) = if tree.has_reached(first) { (first, second) } else { (second, first) }
+    prove if gap.state != :open {
+      every exit in sketch.gaps {
+        if tree.is_exit(exit) { exit.state != :open }
+      }
+    }
+
+    spec before = tree
+    spec last_entrance = entrance
     tree.parents[to] = from
     tree.depths[to] = tree.depths[from] + 1
+    spec entrance = if gap.state == :open { entrance } else { to }
+    tree.entrances = proof_only(tree.entrances.with_item_at(to, entrance))
+    proof reaching_keeps_rooms_whole(before, tree, sketch.gaps, to, last_entrance, entrance)
     queue_exits(sketch, to, edit frontier)
   }
 
@@ -73,10 +138,24 @@ fn grow(sketch: Sketch) -> Tree {
 }
 
 fn queue_exits(sketch: Sketch, square: Size, edit frontier: Deque<Gap>) {
-  proved require are_passable(frontier, sketch.gaps)
+  proved require sketch.grid.has_square(square) and are_passable(frontier, sketch.gaps)
+  claim never panics
   claim are_passable(frontier, sketch.gaps)
+  claim if has_openings_first(old frontier) { has_openings_first(frontier) }
+  claim every gap in old frontier { frontier.has(gap) }
+  claim every gap in sketch.gaps {
+    if gap.touches(square) and gap.state != :wall { frontier.has(gap) }
+  }
 
-  for index in sketch.gaps_around(square) {
+  around = sketch.gaps_around(square)
+  spec queued = frontier
+  for done, index in around {
+    invariant are_passable(frontier, sketch.gaps) and every gap in queued { frontier.has(gap) }
+    invariant if has_openings_first(queued) { has_openings_first(frontier) }
+    invariant every i in around[..done] {
+      sketch.gaps.get(i) is some(gap) and (gap.state == :wall or frontier.has(gap))
+    }
+
     gap = sketch.gaps[index]
     match gap.state {
       :open => frontier.push_front(gap)
@@ -91,8 +170,15 @@ fn Tree.has_reached(self, square: Size) -> Bool { @depths[square] != unreached }
 fn Tree.links(self, a: Size, b: Size) -> Bool { @parents[a] == b or @parents[b] == a }
 
 fn Tree.route(self, from: Size, to: Size) -> List<Size> {
+  proved require @is_rooted() and @has_square(from) and @has_square(to)
+  claim result == @climb(from, to)
+
   var start = from, end = to, outward = List<Size>(), back = List<Size>()
   while start != end {
+    decreases @depths[start] + @depths[end]
+    invariant @has_square(start) and @has_square(end)
+    invariant @climb(from, to) == outward + @climb(start, end) + back.reversed()
+
     if @depths[start] >= @depths[end] {
       outward.push(start)
       start = @parents[start]
@@ -107,8 +193,15 @@ fn Tree.route(self, from: Size, to: Size) -> List<Size> {
 
 // The squares that were reached, or those that weren't, whichever are quicker to find on paper.
 fn Tree.smaller_side(self) -> List<Size> {
+  claim every square in result { 0 <= square < @depths.size }
+  claim (every square, depth in @depths { result.has(square) == (depth == unreached) })
+    or (every square, depth in @depths { result.has(square) == (depth != unreached) })
+  claim 2 * result.size <= @depths.size
+
   var inside = List<Size>(), outside = List<Size>()
   for square, depth in @depths {
+    invariant inside.size + outside.size == square
+
     if depth == unreached { outside.push(square) } else { inside.push(square) }
   }
 

@@ -49,3 +49,13 @@ test "a reason names the squares to look at" {
   expect Obstacle { kind: :cut_off, squares, grid: Grid { rows: 5, columns: 5 } }.describe()
     == "the walls cut off A1, B1, C1, D1, E1, A2, B2, C2 and 2 more from the other squares"
 }
+
+test "if there's a loop and a wall, the reason is the wall, seen from its smaller side" {
+  expect reason([
+    "+---+---+---+",
+    "|       |   |",
+    "+   +   + ? +",
+    "|       |   |",
+    "+---+---+---+",
+  ]) == "the walls cut off C1, C2 from the other squares"
+}
