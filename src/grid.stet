@@ -1,4 +1,5 @@
 // The squared paper. Squares are numbered from 0 in reading order, and named as in a spreadsheet.
+part proofs/grid
 
 // The most that graph.UnionFind can number.
 const max_squares = 1 << 32
@@ -28,13 +29,39 @@ pub spec fn Grid.are_neighbors(self, first: Int, second: Int) -> Bool {
     and ((down == 0 and across == 1) or (down == 1 and across == 0))
 }
 
+// A square's name is its column's letters, in either case, and then its row's number.
+pub spec fn Grid.is_name_of(self, name: [u8], square: Int) -> Bool {
+  opaque
+
+  split = name.find_where(byte => not byte.is_letter()) else name.size
+  @has_square(square)
+    and column_number(name[..split]) == square % @columns + 1
+    and name[split..] == signed_decimal(square / @columns + 1)
+}
+
+// A is 1, Z is 26, and AA is 27.
+pub spec fn column_number(letters: [u8]) -> Int {
+  last = letters.last() else return 0
+  26 * column_number(letters[..letters.size - 1]) + last.lower_ascii() - 'a' + 1
+}
+
 pub fn Grid.name(self, square: Size) -> Text {
+  claim if @has_square(square) { @is_name_of(result, square) }
+
+  proof letters_and_number_make_a_name(self, square, column_name(square % @columns))
   "{column_name(square % @columns)}{square / @columns + 1}"
 }
 
 pub fn Grid.square_named(self, name: Str) -> Size? {
+  claim every square: Size { (result == square) == @is_name_of(name, square) }
+
+  proof name_has_one_square(self, name)
   for square in 0..@square_count() {
-    if @name(square).equals_no_case_ascii(name) { return square }
+    invariant every earlier in 0..square { not @is_name_of(name, earlier) }
+
+    own_name = @name(square)
+    proof square_has_one_name(self, square, own_name, name)
+    if own_name.equals_no_case_ascii(name) { return square }
   }
 
   none
@@ -42,6 +69,8 @@ pub fn Grid.square_named(self, name: Str) -> Size? {
 
 // Column 0 is A, and AA comes after Z.
 pub fn column_name(column: Size) -> Text {
+  claim are_letters(result) and column_number(result) == column + 1
+
   letter = Char('A' + u8(column % 26))
   if column < 26 { "{letter}" } else { "{column_name(column / 26 - 1)}{letter}" }
 }
@@ -49,3 +78,5 @@ pub fn column_name(column: Size) -> Text {
 expect Grid { rows: 2, columns: 3 }.name(0) == "A1"
 expect Grid { rows: 2, columns: 3 }.name(5) == "C2"
 expect [25, 26, 701, 702].map(column => column_name(column)) == ["Z", "AA", "ZZ", "AAA"]
+expect Grid { rows: 12, columns: 30 }.square_named("aD11") == 329
+expect Grid { rows: 12, columns: 30 }.square_named("A01") is none
