@@ -1,5 +1,6 @@
 // Deciding one gap at a time.
-import ./perfect { has_perfect_completion }
+import ./grid { Grid }
+import ./perfect { completes, has_perfect_completion, is_perfect }
 import ./sketch { Gap, Sketch, State }
 import ./tree { Obstacle }
 
@@ -13,6 +14,30 @@ pub type NoSuchGap =
 
 pub type Refusal = already_wall | already_open | leaves_no_maze(Obstacle)
 
+// The gap is between the two squares that the choice names.
+pub spec fn Choice.is_for(self, grid: Grid, gap: Gap) -> Bool {
+  (grid.is_name_of(@first, gap.first) and grid.is_name_of(@second, gap.second))
+    or (grid.is_name_of(@first, gap.second) and grid.is_name_of(@second, gap.first))
+}
+
+// The gap that was named is as it was chosen to be, and nothing else has changed.
+pub spec fn Choice.turns(self, before: Sketch, after: Sketch) -> Bool {
+  after.grid == before.grid
+    and after.gaps.size == before.gaps.size
+    and every i, gap in before.gaps {
+      after.gaps[i] == if @is_for(before.grid, gap) { Gap { ..gap, state: @state } } else { gap }
+    }
+}
+
+// Some perfect maze that fits the sketch has the gap in this state.
+pub spec fn is_possible(sketch: Sketch, gap_index: Int, state: State) -> Bool {
+  any maze: Sketch {
+    completes(maze.gaps, sketch.gaps)
+      and is_perfect(maze.gaps, sketch.grid.rows * sketch.grid.columns)
+      and maze.gaps.get(gap_index)?.state == state
+  }
+}
+
 // Returns the sketch with the choice made, or fails with a NoSuchGap or a Refusal.
 pub fn apply(sketch: Sketch, choice: Choice) -> Sketch {
   // A wall or an opening is only accepted if some perfect maze still fits.
@@ -22,6 +47,36 @@ pub fn apply(sketch: Sketch, choice: Choice) -> Sketch {
   claim if succeeds and choice.state != :undecided {
     every i, gap in sketch.gaps { gap.state == :undecided or result.gaps[i] == gap }
   }
+
+  // It changes the gap between the two squares that were named, and no other.
+  claim if succeeds { choice.turns(sketch, result) }
+
+  // Two squares that share a side always name a gap, and nothing else does.
+  claim (fails NoSuchGap) == not any gap in sketch.gaps { choice.is_for(sketch.grid, gap) }
+
+  // Erasing is never refused, and nor is a wall or an opening that one of the mazes has.
+  claim every i, gap in sketch.gaps {
+    if choice.is_for(sketch.grid, gap) {
+      succeeds == (choice.state == :undecided or is_possible(sketch, i, choice.state))
+    }
+  }
+
+  // A refusal's reason is true.
+  claim if fails Refusal.already_wall {
+    any gap in sketch.gaps { choice.is_for(sketch.grid, gap) and gap.state == :wall }
+  }
+
+  claim if fails Refusal.already_open {
+    any gap in sketch.gaps { choice.is_for(sketch.grid, gap) and gap.state == :open }
+  }
+
+  claim if fails Refusal.leaves_no_maze(obstacle) {
+    any next: Sketch { choice.turns(sketch, next) and obstacle.is_in(next) }
+  }
+
+  // It always answers. The only recursion is over the letters of a column's name.
+  claim terminates
+  claim never panics except ["deep recursion"]
 
   decide(sketch, find_gap(sketch, choice.first, choice.second), choice.state)
 }
