@@ -16,6 +16,10 @@ pub data Drawing {
   marks: Map<Position, Text> = Map(),  // What's written in the squares that aren't empty.
 }
 
+pub spec fn Drawing.keeps_doors_and_marks_of(self, other: Drawing) -> Bool {
+  identical(@doors, other.doors) and identical(@marks, other.marks)
+}
+
 // Counts both the paper's lines and the spaces between them, so the top left corner is at (0, 0)
 // and the square A1 is at (1, 1).
 pub data Position { down: Size, across: Size }

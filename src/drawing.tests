@@ -1,3 +1,6 @@
+import random
+import ./paper
+
 const sample_text = """
   +   +---+
   | S ?   |
@@ -35,15 +38,19 @@ test "they're all read back, however an editor has saved the file" {
 
 type SmallLength = Int where 1 <= it <= 5
 
-test "any sketch reads back as it was drawn" (
+test "any sketch is drawn as on paper, and reads back with its doors and marks" (
   rows: SmallLength,
   columns: SmallLength,
   states: [State; 40],
+  seed: Int,
 ) {
   var sketch = Sketch.blank(Grid { rows, columns })
   for index in 0..sketch.gaps.size { sketch.set(index, states[index]) }
-  drawing = Drawing { sketch }
-  expect parse(drawing.text()) == drawing
+  var rng = random.new(seed)
+  for drawing in [Drawing { sketch }, paper.with_doors_and_marks(sketch, edit rng)] {
+    expect drawing.text() == paper.picture(drawing)
+    expect parse(drawing.text()) == drawing
+  }
 }
 
 test "a corridor with a door at each end is an empty line" {

@@ -8,6 +8,7 @@ import ./counting
 import ./drawing { Drawing, SyntaxError }
 import ./finishing
 import ./grid { Grid, Length }
+import ./perfect { completes, is_perfect }
 import ./report
 import ./sketch { Sketch, State }
 import ./tree { Obstacle }
@@ -38,6 +39,9 @@ type TooManySquares {}
 const exit_refused: u8 = 1
 const exit_bad_input: u8 = 2
 
+// Only a choice changes a file.
+claim never uses files except [files.read, save_choice]
+
 fn load(path: Path?) -> Drawing { drawing.parse(io.reader_or_stdin(path).read_all()) }
 
 fn blank(rows: Length, columns: Length) -> Text {
@@ -57,8 +61,22 @@ fn odds(paper: Drawing, options: OddsOptions) -> Text {
 
 // Makes a choice in the sketch's file, and returns what the file then holds.
 fn save_choice(path: Path, choice: Choice) -> Drawing {
+  claim never uses files except [io.update]
+
   var saved: Drawing? = none
   io.update(path, contents => {
+    // What's saved is the drawing that was read, with nothing changed but the gap that was named.
+    claim if succeeds {
+      any drawing.parse(text) returned before {
+        any Drawing.text(after) returned written {
+          contents == text
+            and result == written.bytes
+            and choice.turns(before.sketch, after.sketch)
+            and after.keeps_doors_and_marks_of(before)
+        }
+      }
+    }
+
     var paper = drawing.parse(contents else fail io.error(path, :missing))
     paper.sketch = choosing.apply(paper.sketch, choice)
     saved = paper
@@ -76,6 +94,21 @@ fn choose(path: Path, first: Str, second: Str, state: State) -> Text {
 }
 
 fn finish(paper: Drawing, seed: Int?) -> Text {
+  // What's printed is a perfect maze that keeps all that was drawn, even the doors and marks.
+  claim if succeeds {
+    any Drawing.text(drawn) returned text {
+      result == text
+        and drawn.sketch.grid == paper.sketch.grid
+        and completes(drawn.sketch.gaps, paper.sketch.gaps)
+        and is_perfect(drawn.sketch.gaps, paper.sketch.grid.rows * paper.sketch.grid.columns)
+        and drawn.keeps_doors_and_marks_of(paper)
+    }
+  }
+
+  // With a seed, nothing else is left to chance. Without one, no seed is made up.
+  claim if seed is not none { Random.below never called }
+  claim if seed is none { random.new never called }
+
   // There are more 8 by 8 mazes than there are seeds, so making up a seed would rule most out.
   var seeded = seed.map(number => random.new(number))
   maze = finishing.finish(paper.sketch, n => {

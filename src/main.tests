@@ -2,6 +2,8 @@
 import server/scenarios {
   CommandResult, check_all_or_nothing, check_concurrent, read_file, run_command,
 }
+import ./model
+import ./paper
 
 const blank_2_by_3 = """
   +---+---+---+
@@ -179,5 +181,61 @@ test "an erasure succeeds even if no maze fits yet" with scenarios {
     expect result == CommandResult { stdout: run_command("count sketch").stdout }
     expect read_file("sketch") == walled_in
     expect_choice("erase sketch A1 B1", "1 perfect maze fits this sketch.")
+  })
+}
+
+type SmallLength = Int where 1 <= it <= 6
+
+// Some maze fits it, and it has doors, marks and up to six undecided gaps.
+fn random_drawing(rows: SmallLength, columns: SmallLength, edit rng: random.Rng) -> Drawing {
+  paper.with_doors_and_marks(model.half_drawn(Grid { rows, columns }, 6, edit rng), edit rng)
+}
+
+test "finish changes nothing on the paper but its undecided gaps" (
+  rows: SmallLength,
+  columns: SmallLength,
+  seed: Int,
+) with scenarios {
+  var rng = random.new(seed)
+  drawn = random_drawing(rows, columns, edit rng)
+  expected = model.completions(drawn.sketch).map(maze => {
+    CommandResult { stdout: paper.picture(Drawing { ..drawn, sketch: maze }) }
+  })
+
+  with_sketch(paper.picture(drawn), () => {
+    expect expected.has(run_command("finish sketch"))
+    expect expected.has(run_command("finish sketch --seed={seed}"))
+    expect read_file("sketch") == paper.picture(drawn)
+  })
+}
+
+table Edit | state: State {
+  wall     | :wall
+  open     | :open
+  erase    | :undecided
+}
+
+test "a choice changes nothing on the paper but its gap, and a refused one not even that" (
+  rows: SmallLength,
+  columns: SmallLength,
+  edits: [Edit; 6],
+  seed: Int,
+) with scenarios {
+  var rng = random.new(seed)
+  var drawn = random_drawing(rows, columns, edit rng)
+  if drawn.sketch.gaps.is_empty() { return }
+  with_sketch(paper.picture(drawn), () => {
+    for command in edits {
+      index = rng.below(drawn.sketch.gaps.size)
+      gap = drawn.sketch.gaps[index]
+      names = [gap.first, gap.second].map(square => paper.name(square, columns))
+      is_allowed = command == :erase
+        or model.completions(drawn.sketch).any(maze => maze.gaps[index].state == command.state)
+      if is_allowed { drawn.sketch.set(index, command.state) }
+
+      result = run_command("{command.name} sketch {names[0]} {names[1]}")
+      expect result.exit_code == if is_allowed { 0 } else { 1 }
+      expect read_file("sketch") == paper.picture(drawn)
+    }
   })
 }
