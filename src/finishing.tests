@@ -45,3 +45,55 @@ test "no maze is favored" {
   freedom = F64(mazes.size - 1)
   expect chi_squared < freedom + 3.0 * (2.0 * freedom).sqrt()
 }
+
+// One answer from the source of chance, which was asked for a number below `limit`.
+data Draw { number: Int, limit: Int }
+
+// Tries every way that chance can go in up to `most_draws` draws. For each maze, returns the runs
+// that ended in it, with n for a run that has one chance in n.
+fn runs_ending_in(mazes: [Sketch], sketch: Sketch, most_draws: Int) -> List<List<Int>> {
+  var runs = List.filled(mazes.size, List<Int>()), draws = List<Draw>(), rng = random.new(6)
+  loop {
+    var asked = 0
+    maze = finish(sketch, limit => {
+      asked += 1
+      if asked > most_draws { return rng.below(limit) }
+      if asked > draws.size { draws.push(Draw { number: 0, limit }) }
+      draws[asked - 1].number
+    })
+
+    if asked <= most_draws {
+      var one_in = 1
+      for draw in draws { one_in *= draw.limit }
+      runs[mazes.find(maze) else panic("that maze doesn't fit")].push(one_in)
+    }
+
+    // Go on to the next run, as an odometer does.
+    last = draws.find_last_where(draw => draw.number + 1 < draw.limit) else return runs
+    draws.truncate(last + 1)
+    draws[last].number += 1
+  }
+}
+
+// In Wilson's algorithm, the loops that get erased have nothing to do with which maze comes out. So
+// the mazes' chances are equal even among the short runs, which can all be tried. A run takes one
+// draw for each gap that it opens, and one for each step of a loop.
+fn expect_exactly_fair(sketch: Sketch, loop_steps: Int) {
+  mazes = model.completions(sketch)
+  if mazes.is_empty() { return }
+  to_open = sketch.grid.square_count() - 1 - sketch.gaps.count(gap => gap.state == :open)
+  runs = runs_ending_in(mazes, sketch, to_open + loop_steps).map(chances => chances.sorted())
+  expect not runs[0].is_empty() and runs.all(chances => chances == runs[0])
+}
+
+test "in every small sketch, each maze has exactly the same chance" {
+  for sketch in model.small_sketches() { expect_exactly_fair(sketch, 2) }
+}
+
+test "that still holds when a walk goes round a longer loop, or rooms have many links" {
+  expect_exactly_fair(Sketch.blank(Grid { rows: 2, columns: 3 }), 6)
+  var rng = random.new(7)
+  for _ in 0..10 {
+    expect_exactly_fair(model.half_drawn(Grid { rows: 4, columns: 4 }, 7, edit rng), 3)
+  }
+}

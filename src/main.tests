@@ -1,4 +1,5 @@
 // These tests run the real main on a simulated machine.
+import clock { FakeRandom }
 import server/scenarios {
   CommandResult, check_all_or_nothing, check_concurrent, read_file, run_command,
 }
@@ -237,5 +238,33 @@ test "a choice changes nothing on the paper but its gap, and a refused one not e
       expect result.exit_code == if is_allowed { 0 } else { 1 }
       expect read_file("sketch") == paper.picture(drawn)
     }
+  })
+}
+
+// finishing.tests shows that a fair source of chance gives a fair maze. These two tests show that
+// main passes on a fair source, untouched.
+fn blank_drawing(rows: Length, columns: Length) -> Drawing { drawing.parse(blank(rows, columns)) }
+
+test "without a seed, every draw is the system's own" with Random = FakeRandom.new() {
+  drawn = blank_drawing(8, 8)
+  printed = finish(drawn, none)
+  calls = Random.below.calls
+  var asked = 0
+  maze = finishing.finish(drawn.sketch, limit => {
+    expect calls[asked].args.n == limit
+    asked += 1
+    calls[asked - 1].result else panic("a draw always returns")
+  })
+
+  expect asked == calls.size and printed == paper.picture(Drawing { sketch: maze })
+}
+
+test "with a seed, every draw is the next from one generator" (seed: Int) with scenarios {
+  drawn = blank_drawing(5, 5)
+  var rng = random.new(seed)
+  maze = finishing.finish(drawn.sketch, limit => rng.below(limit))
+  with_sketch(paper.picture(drawn), () => {
+    expect run_command("finish sketch --seed={seed}")
+      == CommandResult { stdout: paper.picture(Drawing { sketch: maze }) }
   })
 }

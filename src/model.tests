@@ -46,15 +46,20 @@ pub fn changed(take sketch: Sketch, index: Int, state: State) -> Sketch {
 
 // Every sketch of up to six squares, and a sample of larger ones.
 pub fn sketches() -> List<Sketch> {
-  var all = List<Sketch>(), rng = random.new(1)
-  for rows in 1..=6 {
-    for columns in 1..=6 / rows { all.append(every_sketch(Grid { rows, columns })) }
-  }
-
+  var all = small_sketches(), rng = random.new(1)
   for _ in 0..150 {
     grid = Grid { rows: rng.between(3, 5), columns: rng.between(3, 5) }
     sketch = half_drawn(grid, 9, edit rng)
     all.push(changed(sketch, rng.below(sketch.gaps.size), State.all[rng.below(3)]))
+  }
+
+  all
+}
+
+pub fn small_sketches() -> List<Sketch> {
+  var all = List<Sketch>()
+  for rows in 1..=6 {
+    for columns in 1..=6 / rows { all.append(every_sketch(Grid { rows, columns })) }
   }
 
   all
