@@ -2,6 +2,7 @@ import random
 import ./grid { Grid }
 import ./model
 import ./sketch { State }
+import ./tallying
 
 fn nat(number: Int) -> Nat { Nat.from_u64(u64(number)) }
 
@@ -41,10 +42,14 @@ test "each gap's counts are what trying every completion finds" {
   }
 }
 
-fn count_with(sketch: Sketch, index: Size, state: State) -> Nat {
+// The sketch with one more gap decided, or none if the opposite is drawn there.
+fn deciding(sketch: Sketch, index: Size, state: State) -> Sketch? {
   drawn = sketch.gaps[index].state
-  if drawn != :undecided and drawn != state { return Nat.zero() }
-  count(model.changed(sketch, index, state)) catch _ { Nat.zero() }
+  if drawn == :undecided or drawn == state { model.changed(sketch, index, state) } else { none }
+}
+
+fn count_with(sketch: Sketch, index: Size, state: State) -> Nat {
+  count(deciding(sketch, index, state) else return Nat.zero()) catch _ { Nat.zero() }
 }
 
 test "on sketches too large for that, they're the counts after deciding the gap each way" {
@@ -54,5 +59,61 @@ test "on sketches too large for that, they're the counts after deciding the gap 
   for index, split in odds(sketch).splits {
     expect split.open == count_with(sketch, index, :open)
     expect split.closed == count_with(sketch, index, :wall)
+  }
+}
+
+test "the two other ways to count agree with trying every completion" {
+  for sketch in model.sketches() {
+    total = model.completions(sketch).size
+    expect tallying.count_by_sweeping(sketch) == nat(total)
+    expect tallying.count_modulo_prime(sketch) == total
+  }
+}
+
+fn swept(sketch: Sketch?) -> Nat {
+  sketch.map(s => tallying.count_by_sweeping(s)) else Nat.zero()
+}
+
+type MediumLength = Int where 6 <= it <= 9
+
+test "past 5 by 5, a half-drawn sketch's total is what a sweep finds" (
+  rows: MediumLength,
+  columns: MediumLength,
+  seed: Int,
+) {
+  var rng = random.new(seed)
+  sketch = model.half_drawn(Grid { rows, columns }, rows * columns, edit rng)
+  expect count(sketch) == swept(sketch)
+}
+
+// The last one's counts need more than 64 bits.
+test "each gap's open count and closed count are what two separate sweeps find" {
+  var rng = random.new(8)
+  (rows, columns, undecided) = each((7, 7, 55), (6, 9, 50), (10, 6, 52), (22, 3, 100))
+  sketch = model.half_drawn(Grid { rows, columns }, undecided, edit rng)
+  found = odds(sketch)
+  expect found.total == swept(sketch)
+  if rows == 22 { expect found.total.bit_length() > 64 }
+  for index, split in found.splits {
+    expect split.open == swept(deciding(sketch, index, :open))
+    expect split.closed == swept(deciding(sketch, index, :wall))
+  }
+}
+
+fn agrees_modulo_prime(number: Nat, sketch: Sketch?) -> Bool {
+  remainder = sketch.map(s => tallying.count_modulo_prime(s)) else 0
+  number.div_rem(nat(tallying.prime))?.remainder == nat(remainder)
+}
+
+test "on a page of squares, the counts agree with a plain determinant, modulo a prime" {
+  var rng = random.new(9)
+  (rows, columns, undecided) = each((30, 30, 1100), (14, 40, 900), (40, 14, 500))
+  sketch = model.half_drawn(Grid { rows, columns }, undecided, edit rng)
+  found = odds(sketch)
+  expect found.total == count(sketch) and agrees_modulo_prime(found.total, sketch)
+  for _ in 0..8 {
+    index = rng.below(sketch.gaps.size)
+    expect agrees_modulo_prime(found.splits[index].open, deciding(sketch, index, :open))
+    expect agrees_modulo_prime(found.splits[index].closed, deciding(sketch, index, :wall))
   }
 }
