@@ -17,6 +17,10 @@ pub type Rooms { pub readonly count: Size, pub readonly links: List<Link> }
 
 // Fails with an Obstacle if no maze fits the sketch.
 pub fn Rooms.of_sketch(sketch: Sketch) -> Rooms {
+  claim if succeeds {
+    every link in result.links { sketch.gaps.get(link.gap_index)?.state == :undecided }
+  }
+
   _ = tree.fit(sketch)
 
   grid = sketch.grid
