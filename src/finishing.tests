@@ -1,4 +1,5 @@
 import random
+import ./counting
 import ./grid { Grid }
 import ./model
 
@@ -90,10 +91,36 @@ test "in every small sketch, each maze has exactly the same chance" {
   for sketch in model.small_sketches() { expect_exactly_fair(sketch, 2) }
 }
 
-test "that still holds when a walk goes round a longer loop, or rooms have many links" {
+test "that still holds when a walk goes round a longer loop" {
   expect_exactly_fair(Sketch.blank(Grid { rows: 2, columns: 3 }), 6)
   var rng = random.new(7)
   for _ in 0..10 {
     expect_exactly_fair(model.half_drawn(Grid { rows: 4, columns: 4 }, 7, edit rng), 3)
+  }
+}
+
+test "that still holds for rooms with many links" {
+  (rows, columns) = each((2, 10), (3, 5))
+  var sketch = Sketch.blank(Grid { rows, columns })
+  for row in 0..rows {
+    for column in 0..columns - 1 { sketch.set(sketch.gap_right_of(row, column), :open) }
+  }
+
+  expect_exactly_fair(sketch, 2)
+}
+
+test "in a larger sketch, each gap is opened as often as its odds say" {
+  var rng = random.new(10)
+  sketch = model.half_drawn(Grid { rows: 8, columns: 9 }, 90, edit rng)
+  mazes = List.filled_by(2000, _ => finish(sketch, n => rng.below(n)))
+  found = counting.odds(sketch)
+  for index, split in found.splits {
+    chance =
+      split.open.to_integer().divide_to_float(found.total.to_integer()) else panic("some maze fits")
+    expected = chance * F64(mazes.size)
+    opened = F64(mazes.count(maze => maze.gaps[index].state == :open))
+
+    // This allows four standard deviations, which is nothing at all for a gap that's certain.
+    expect (opened - expected).abs() <= 4.0 * (expected * (1.0 - chance)).sqrt()
   }
 }

@@ -37,9 +37,14 @@ fn write(edit line: Text, at: Int, text: Str) {
   line = "{line[..at]}{text}{line[at + text.size..]}"
 }
 
-// This only knows columns A to Z.
+// This only knows the columns up to AZ.
+pub fn column_letters(column: Int) -> Text {
+  letter = Char('A' + u8(column % 26))
+  if column < 26 { "{letter}" } else { "A{letter}" }
+}
+
 pub fn name(square: Int, columns: Int) -> Text {
-  "{Char('A' + u8(square % columns))}{square / columns + 1}"
+  "{column_letters(square % columns)}{square / columns + 1}"
 }
 
 // It may have doors all round or none, and any mark that's allowed.

@@ -1,4 +1,8 @@
+import random
 import ./drawing
+import ./grid { Grid }
+import ./model
+import ./paper
 
 expect total_line(Nat.from_u64(1)) == "1 perfect maze fits this sketch.\n"
 expect total_line(Nat.from_u64(100_352)) == "100,352 perfect mazes fit this sketch.\n"
@@ -21,7 +25,7 @@ const sample = """
   """
 
 test "the chart keeps what's drawn, and labels what isn't" {
-  paper = drawing.parse(sample)
+  drawn = drawing.parse(sample)
   expected = """
          A     B     C
       +     +-----+-----+
@@ -34,5 +38,52 @@ test "the chart keeps what's drawn, and labels what isn't" {
     1 perfect maze fits this sketch.
 
     """
-  expect odds_chart(paper, counting.odds(paper.sketch)) == expected
+  expect odds_chart(drawn, counting.odds(drawn.sketch)) == expected
+}
+
+test "a finished maze's chart has no chances to explain" {
+  drawn = drawing.parse("+---+\n|   |\n+---+")
+  expect odds_chart(drawn, counting.odds(drawn.sketch))
+    == "     A\n  +-----+\n1 |     |\n  +-----+\n\n1 perfect maze fits this sketch.\n"
+}
+
+// Its rows need two digits, and its columns two letters.
+fn large_sketch() -> Sketch {
+  var rng = random.new(11)
+  model.half_drawn(Grid { rows: 11, columns: 28 }, 300, edit rng)
+}
+
+fn shown_around(line: Str, middle: Int) -> Str { line[middle - 1..middle + 2].trim() }
+
+test "a large chart has each gap's own chance between its squares, under their names" {
+  sketch = large_sketch()
+  found = counting.odds(sketch)
+  lines = odds_chart(Drawing { sketch }, found).lines().map(line => line.pad_end(200))
+  for column in 0..28 {
+    expect shown_around(lines[0], 6 * column + 6) == paper.column_letters(column)
+  }
+
+  for row in 0..11 { expect lines[2 * row + 2][..2].trim() == "{row + 1}" }
+  for index, gap in sketch.gaps {
+    expected = match gap.state {
+      :undecided => chance_label(found.splits[index])
+      :open => ""
+      :wall => if gap.second == gap.first + 1 { "|" } else { "---" }
+    }
+
+    line = gap.first / 28 + gap.second / 28 + 2
+    expect shown_around(lines[line], 3 * (gap.first % 28 + gap.second % 28) + 6) == expected
+  }
+}
+
+test "a large table has each gap's own counts, whether or not it's decided" {
+  sketch = large_sketch()
+  found = counting.odds(sketch)
+  lines =
+    counts_table(sketch, found).replace(",", "").lines().map(line => line.words().list().join(" "))
+  expect lines[1..] == List.filled_by(sketch.gaps.size, index => {
+    (gap, split) = (sketch.gaps[index], found.splits[index])
+    names = "{paper.name(gap.first, 28)} {paper.name(gap.second, 28)}"
+    "{names} {gap.state.name} {split.open} {split.closed} {chance_label(split)}"
+  })
 }

@@ -59,3 +59,13 @@ test "if there's a loop and a wall, the reason is the wall, seen from its smalle
     "+---+---+---+",
   ]) == "the walls cut off C1, C2 from the other squares"
 }
+
+test "a long loop is named in full, and a large part by its first squares" {
+  top = "+---+---+---+---+---+---+"
+  row = "|                       |"
+  expect reason([top, row, "+   +---+---+---+---+   +", row, top])
+    == "the openings make a loop, A1-A2-B2-C2-D2-E2-F2-F1-E1-D1-C1-B1-A1"
+  between = "+ ? + ? + ? + ? + ? + ? +"
+  expect reason([top, row, between, row, between, row, top, row, between, row, top])
+    == "the walls cut off A4, B4, C4, D4, E4, F4, A5, B5 and 4 more from the other squares"
+}
