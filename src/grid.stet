@@ -48,17 +48,13 @@ pub spec fn column_number(letters: [u8]) -> Int {
 pub fn Grid.name(self, square: Size) -> Text {
   claim if @has_square(square) { @is_name_of(result, square) }
 
-  proof letters_and_number_make_a_name(self, square, column_name(square % @columns))
   "{column_name(square % @columns)}{square / @columns + 1}"
 }
 
 pub fn Grid.square_named(self, name: Str) -> Size? {
   claim every square: Size { (result == square) == @is_name_of(name, square) }
 
-  proof name_has_one_square(self, name)
   for square in 0..@square_count() {
-    invariant every earlier in 0..square { not @is_name_of(name, earlier) }
-
     own_name = @name(square)
     proof square_has_one_name(self, square, own_name, name)
     if own_name.equals_no_case_ascii(name) { return square }

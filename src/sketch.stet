@@ -45,14 +45,9 @@ pub fn Sketch.blank(grid: Grid) -> Sketch {
 
   var gaps = List<Gap>()
   for row in 0..grid.rows {
-    invariant row < grid.rows
-      and gaps.size == row * (2 * grid.columns - 1)
-      and are_in_place(grid, gaps)
-
     for column in 0..grid.columns - 1 {
       invariant gaps.size == row * (2 * grid.columns - 1) + column and are_in_place(grid, gaps)
 
-      proof gaps_of_square(grid, row, column)
       gaps.push(Gap { first: grid.square_at(row, column), second: grid.square_at(row, column + 1) })
     }
 
@@ -61,7 +56,6 @@ pub fn Sketch.blank(grid: Grid) -> Sketch {
       invariant gaps.size == row * (2 * grid.columns - 1) + grid.columns - 1 + column
         and are_in_place(grid, gaps)
 
-      proof gaps_of_square(grid, row, column)
       gaps.push(Gap { first: grid.square_at(row, column), second: grid.square_at(row + 1, column) })
     }
   }
@@ -99,10 +93,6 @@ pub fn Sketch.gaps_around(self, square: Size) -> List<Size> {
   claim every index in result { @gaps.get(index) is some(gap) and gap.touches(square) }
   claim every index, gap in @gaps {
     if gap.touches(square) { result.has(index) }
-  }
-
-  prove every gap in @gaps { is_right_or_below(@grid, gap.first, gap.second) } by {
-    right_or_below(@grid, gap.first, gap.second)
   }
 
   (row, column) = (square / @grid.columns, square % @grid.columns)

@@ -148,10 +148,7 @@ fn queue_exits(sketch: Sketch, square: Size, edit frontier: Deque<Gap>) {
   }
 
   around = sketch.gaps_around(square)
-  spec queued = frontier
   for done, index in around {
-    invariant are_passable(frontier, sketch.gaps) and every gap in queued { frontier.has(gap) }
-    invariant if has_openings_first(queued) { has_openings_first(frontier) }
     invariant every i in around[..done] {
       sketch.gaps.get(i) is some(gap) and (gap.state == :wall or frontier.has(gap))
     }
@@ -176,7 +173,6 @@ fn Tree.route(self, from: Size, to: Size) -> List<Size> {
   var start = from, end = to, outward = List<Size>(), back = List<Size>()
   while start != end {
     decreases @depths[start] + @depths[end]
-    invariant @has_square(start) and @has_square(end)
     invariant @climb(from, to) == outward + @climb(start, end) + back.reversed()
 
     if @depths[start] >= @depths[end] {
