@@ -6,9 +6,9 @@
 - **May a choice overrule what's drawn?** No. The wall or opening has to be erased first, so a mistyped square can't undo the child's work.
 
 ## Rules that always hold
-1. A finished maze keeps every wall and opening that we drew.
+1. A finished maze keeps every wall and opening that we drew, and our doors and marks.
 2. A finished maze has exactly one route between any two squares.
-3. A choice that leaves no maze is refused with the reason, and our sketch stays as it was. Any other choice for an undecided gap is accepted, and changes only that gap.
+3. A choice that leaves no maze is refused with a reason that's true, and our sketch stays as it was. Any other choice for an undecided gap is accepted, and changes only the gap between the two squares that we named.
 4. The count is exactly the number of perfect mazes that fit our sketch, however large it is.
 5. Each gap's open and closed counts add up to the total.
 6. Every maze that fits is as likely to be picked as any other.
