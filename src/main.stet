@@ -8,7 +8,7 @@ import ./counting
 import ./drawing { Drawing, SyntaxError }
 import ./finishing
 import ./grid { Grid, Length }
-import ./perfect { completes, is_perfect }
+import ./perfect { completes, has_perfect_completion, is_perfect }
 import ./report
 import ./sketch { Sketch, State }
 import ./tree { Obstacle }
@@ -66,6 +66,7 @@ fn save_choice(path: Path, choice: Choice) -> Drawing {
   var saved: Drawing? = none
   io.update(path, contents => {
     // What's saved is the drawing that was read, with nothing changed but the gap that was named.
+    // Unless that's erased, some perfect maze still fits, and nothing that was drawn is lost.
     claim if succeeds {
       any drawing.parse(text) returned before {
         any Drawing.text(after) returned written {
@@ -73,6 +74,11 @@ fn save_choice(path: Path, choice: Choice) -> Drawing {
             and result == written.bytes
             and choice.turns(before.sketch, after.sketch)
             and after.keeps_doors_and_marks_of(before)
+            and if choice.state != :undecided {
+              has_perfect_completion(after.sketch) and every i, gap in before.sketch.gaps {
+                gap.state == :undecided or after.sketch.gaps[i] == gap
+              }
+            }
         }
       }
     }
