@@ -87,3 +87,16 @@ test "a large table has each gap's own counts, whether or not it's decided" {
     "{names} {gap.state.name} {split.open} {split.closed} {chance_label(split)}"
   })
 }
+
+test "a number in a square doesn't run into the chance beside it" {
+  drawn = drawing.parse("+---+---+\n| 1.?   |\n+ ? +   +\n|   ?END\n+   +---+")
+  expected = """
+          A       B
+      +-------+-------+
+    1 |   1. 67%      |
+      +  67%  +       +
+    2 |      67% END
+      +       +-------+
+    """
+  expect odds_chart(drawn, counting.odds(drawn.sketch)).cut_text("\n\n").0 == expected
+}
