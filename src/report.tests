@@ -100,3 +100,39 @@ test "a number in a square doesn't run into the chance beside it" {
     """
   expect odds_chart(drawn, counting.odds(drawn.sketch)).cut_text("\n\n").0 == expected
 }
+
+type SmallLength = Int where 1 <= it <= 6
+
+test "whatever the marks, each chance stands alone in its gap, and all else is as it was drawn" (
+  rows: SmallLength,
+  columns: SmallLength,
+  seed: Int,
+) {
+  var rng = random.new(seed)
+  sketch = model.half_drawn(Grid { rows, columns }, rows * columns, edit rng)
+  drawn = paper.with_doors_and_marks(sketch, edit rng)
+  found = counting.odds(sketch)
+  lines = odds_chart(drawn, found).lines().map(line => line.pad_end(100))
+
+  // The top wall's corners say how wide the chart is.
+  left = lines[1].find('+') else panic("the top wall has corners")
+  step = (lines[1].trim().size - 1) / (2 * columns)
+  for column in 0..columns {
+    expect shown_around(lines[0], left + step * (2 * column + 1)) == paper.column_letters(column)
+  }
+
+  for down, line in paper.picture(drawn).lines().map(line => line.pad_end(100)) {
+    for across in 0..=2 * columns {
+      (middle, reach) = (left + step * across, across % 2)
+      piece = line[2 * across - reach..2 * across + reach + 1]
+      expect piece.has('?') or lines[down + 1][middle - reach..middle + reach + 1] == piece
+    }
+  }
+
+  for index, gap in sketch.gaps {
+    if gap.state != :undecided { continue }
+    line = lines[gap.first / columns + gap.second / columns + 2]
+    middle = left + step * (gap.first % columns + gap.second % columns + 1)
+    expect line[middle - 2..middle + 3].trim() == chance_label(found.splits[index])
+  }
+}
