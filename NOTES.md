@@ -20,6 +20,7 @@
 - A reason names one loop, or the smaller side of a wall that splits the sketch, listing up to eight of that side's squares. If there's both, it names the wall.
 - A chance is rounded to the nearest percent, with halves going up. One that would round to 0 or 100 without being certain is shown as `<1%` or `>99`.
 - A mark is up to three ASCII characters other than `+`, `-`, `|` and `?`, so that a misplaced wall is an error and not an opening.
+- If any mark reaches the side of its square, all the chart's squares are two characters wider, so that no mark touches a chance.
 - Blank lines around a sketch, spaces at the ends of lines, CR LF and a byte-order mark are accepted, and are dropped when a choice is saved. A line that ends early goes on with openings.
 - A gap's squares may be given in either order and either case. Column AA comes after Z.
 - `count`, `odds` and `finish` read standard input if the file is `-`.

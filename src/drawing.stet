@@ -102,16 +102,21 @@ pub fn Drawing.chart(self, labels: [Text]) -> Text {
   require labels.size == @sketch.gaps.size
 
   grid = @sketch.grid
+
+  // A mark that reaches the side of its square would run into a label, making "7" and "5%" "75%".
+  is_crowded = @marks.any((_, mark) => not mark.starts_with(" ") or not mark.ends_with(" "))
+  padding = if is_crowded { 1 } else { 0 }
   picture = draw(grid, position => {
-    if @piece_at(position) is :gap(index) and @sketch.gaps[index].state == :undecided {
-      return centered(labels[index])
+    text = match @piece_at(position) {
+      :gap(index) if @sketch.gaps[index].state == :undecided => labels[index]
+      else => @text_at(position)
     }
 
-    centered(@text_at(position))
+    centered(text, if position.is_wide() { padding } else { 0 })
   })
 
   margin = "{grid.rows}".size
-  letters = List.filled_by(grid.columns, column => "   {centered(column_name(column))}")
+  letters = List.filled_by(grid.columns, column => "   {centered(column_name(column), padding)}")
   var lines: List<Text> = [" ".repeat(margin) + letters.join("")]
   for down, line in picture {
     number = if down % 2 == 1 { "{down / 2 + 1}" } else { "" }
@@ -121,6 +126,10 @@ pub fn Drawing.chart(self, labels: [Text]) -> Text {
   join_lines(lines)
 }
 
-fn centered(text: Str) -> Text { text.pad_start(2).pad_end(3) }
+// Makes the text three characters wide, with `padding` more on each side, which a wall fills.
+fn centered(text: Str, padding: Size) -> Text {
+  side = (if text == "---" { "-" } else { " " }).repeat(padding)
+  "{side}{text.pad_start(2).pad_end(3)}{side}"
+}
 
 fn extend_walls_to_corners(line: Str) -> Text { line.replace("- +", "--+").replace("+ -", "+--") }
