@@ -84,3 +84,17 @@ expect parse("+---+\n|   ?\n+---+") fails SyntaxError {
   column: 5,
   problem: :undecided_outer_wall,
 }
+
+test "a line that's left out or added is reported where that happened" {
+  expect parse("+---+\n+ ? +\n|   |\n+---+") fails SyntaxError {
+    line: 2,
+    column: 1,
+    problem: :not_narrow_gap,
+  }
+
+  expect parse("+---+\n|   |\n+---+\nby Anna") fails SyntaxError {
+    line: 4,
+    column: 1,
+    problem: :not_narrow_gap,
+  }
+}
