@@ -1,4 +1,5 @@
 import random
+import ./model
 import ./paper
 
 const sample_text = """
@@ -97,4 +98,30 @@ test "a line that's left out or added is reported where that happened" {
     column: 1,
     problem: :not_narrow_gap,
   }
+}
+
+test "the first line that's out of place is the one reported, however many follow it" (
+  rows: SmallLength,
+  columns: SmallLength,
+  seed: Int,
+) {
+  var rng = random.new(seed)
+  sketch = model.half_drawn(Grid { rows, columns }, rows * columns, edit rng)
+  text = paper.picture(paper.with_doors_and_marks(sketch, edit rng))
+  lines = text.lines()
+  for good in 1..=lines.size {
+    // The next line is a repeat, a stray one, or the one after it.
+    var endings = [lines[good - 1..], ["by Anna"] + lines[good..]].map(rest => rest.join("\n"))
+    if good + 1 < lines.size { endings.push(lines[good + 1..].join("\n")) }
+    for ending in endings {
+      for note in ["", "\nthe end"] {
+        expect wrong_line("{lines[..good].join("\n")}\n{ending}{note}") == good + 1
+      }
+    }
+  }
+}
+
+fn wrong_line(text: Str) -> Int? {
+  _ = parse(text) catch e { return e.line }
+  none
 }
