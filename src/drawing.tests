@@ -67,6 +67,7 @@ test "damaged text is either refused or read without losing anything" {
 
 expect parse("") fails SyntaxError { line: 1, column: 1, problem: :no_top_wall }
 expect parse("\n +---+") fails SyntaxError { line: 2, column: 1, problem: :no_top_wall }
+expect parse("+---+") fails SyntaxError { line: 2, column: 1, problem: :no_bottom_wall }
 expect parse("+---+\n|   |\n") fails SyntaxError { line: 3, column: 1, problem: :no_bottom_wall }
 expect parse("+---\n|   |\n+---+") fails SyntaxError { line: 1, column: 5, problem: :not_corner }
 expect parse("+---+\n|   ||\n+---+") fails SyntaxError { line: 2, column: 6, problem: :too_long }

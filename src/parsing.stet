@@ -41,18 +41,21 @@ fn parse_lines(lines: [[u8]]) -> Drawing {
     if line.size > beyond.offset() { fail beyond.error(:too_long) }
   }
 
+  // This comes last, since a line that was skipped higher up leaves the drawing short too.
+  end = Position { down: lines.size, across: 0 }
+  if lines.size <= 2 * grid.rows { fail end.error(:no_bottom_wall) }
+
   drawing
 }
 
 fn measure(lines: [[u8]]) -> Grid {
   start = Position { down: 0, across: 0 }
-  end = Position { down: lines.size, across: 0 }
   if lines[0].size < 2 or not lines[0].starts_with("+") { fail start.error(:no_top_wall) }
-  if lines.size == 1 or lines.size % 2 == 0 { fail end.error(:no_bottom_wall) }
 
-  // This rounds up, so that a top wall that stops short is reported where it stops.
+  // These round up, so that a drawing that stops short is reported where it stops.
+  rows = max(lines.size - 1, 1).ceil_div(2)
   columns = (lines[0].size - 1).ceil_div(4)
-  Grid.of_size(lines.size / 2, columns) else fail start.error(:too_many_squares)
+  Grid.of_size(rows, columns) else fail start.error(:too_many_squares)
 }
 
 fn Drawing.read_piece(edit self, position: Position, characters: [u8]) {
