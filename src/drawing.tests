@@ -1,4 +1,5 @@
 import random
+import sim
 import ./model
 import ./paper
 
@@ -125,4 +126,14 @@ test "the first line that's out of place is the one reported, however many follo
 fn wrong_line(text: Str) -> Int? {
   _ = parse(text) catch e { return e.line }
   none
+}
+
+fn bytes_to_parse(text: Str) -> Int {
+  sim.bytes_allocated(() => { _ = wrong_line(text) })
+}
+
+test "a long top wall over blank lines is refused without taking much memory" {
+  text = "+---".repeat(1000) + "+" + "\n".repeat(2000) + "+"
+  expect wrong_line(text) == 3
+  expect bytes_to_parse(text) < 1_000_000
 }
