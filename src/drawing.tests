@@ -137,3 +137,21 @@ test "a long top wall over blank lines is refused without taking much memory" {
   expect wrong_line(text) == 3
   expect bytes_to_parse(text) < 1_000_000
 }
+
+type LongLength = Int where 100 <= it <= 200
+
+test "reading takes memory in proportion to the text, wherever it stops being a sketch" (
+  rows: LongLength,
+  columns: LongLength,
+  seed: Int,
+) {
+  var rng = random.new(seed)
+  text = Drawing { sketch: Sketch.blank(Grid { rows, columns }) }.text()
+  lines = text.lines()
+  for good in [1, rng.between(2, 9), rng.between(1, lines.size), lines.size] {
+    kept = rng.below(6)
+    short = List.filled_by(lines.size, i => if i < good { lines[i] } else { lines[i][..kept] })
+    damaged = short.join("\n") + if good < lines.size { "+" } else { "" }
+    expect bytes_to_parse(damaged) <= 200 * damaged.size
+  }
+}
