@@ -24,8 +24,8 @@ pub spec fn Drawing.keeps_doors_and_marks_of(self, other: Drawing) -> Bool {
 // and the square A1 is at (1, 1).
 pub data Position { down: Size, across: Size }
 
-// What is at a position. A gap holds its index in the sketch.
-type Piece = corner | square | outer_wall | gap(Size)
+// What is at a position.
+type Piece = corner | square | outer_wall | gap
 
 // Squares, and the gaps above and below them, take three characters. The rest take one.
 fn Position.is_wide(self) -> Bool { @across % 2 == 1 }
@@ -44,21 +44,16 @@ spec fn square_drawn_at(grid: Grid, down: Int, across: Int) -> Int {
   down / 2 * grid.columns + across / 2
 }
 
-fn Drawing.piece_at(self, position: Position) -> Piece {
-  // A gap is drawn, and read, between its own two squares.
-  claim if result is :gap(index)
-      and position.down <= 2 * @sketch.grid.rows
-      and position.across <= 2 * @sketch.grid.columns {
-    (rise, run) = if position.is_wide() { (1, 0) } else { (0, 1) }
-    @sketch.has_gap_at(
-      index,
-      square_drawn_at(@sketch.grid, position.down - rise, position.across - run),
-      square_drawn_at(@sketch.grid, position.down + rise, position.across + run),
-    )
+spec fn Position.is_between_squares(self, grid: Grid) -> Bool {
+  0 < @down < 2 * grid.rows and 0 < @across < 2 * grid.columns and (@down + @across) % 2 == 1
+}
+
+fn piece_at(grid: Grid, position: Position) -> Piece {
+  claim if position.down <= 2 * grid.rows and position.across <= 2 * grid.columns {
+    (result == :gap) == position.is_between_squares(grid)
   }
 
   Position { down, across } = position
-  grid = @sketch.grid
   if down % 2 == across % 2 {
     return if position.is_wide() { :square } else { :corner }
   }
@@ -67,18 +62,36 @@ fn Drawing.piece_at(self, position: Position) -> Piece {
     return :outer_wall
   }
 
-  (row, column) = ((down - 1) / 2, (across - 1) / 2)
-  if position.is_wide() { return :gap(@sketch.gap_below(row, column)) }
-  :gap(@sketch.gap_right_of(row, column))
+  :gap
+}
+
+// The index in the sketch of the gap that's at a position.
+fn gap_at(sketch: Sketch, position: Position) -> Size {
+  // A gap is drawn, and read, between its own two squares.
+  claim if position.is_between_squares(sketch.grid) {
+    (rise, run) = if position.across % 2 == 1 { (1, 0) } else { (0, 1) }
+    sketch.has_gap_at(
+      result,
+      square_drawn_at(sketch.grid, position.down - rise, position.across - run),
+      square_drawn_at(sketch.grid, position.down + rise, position.across + run),
+    )
+  }
+
+  (row, column) = ((position.down - 1) / 2, (position.across - 1) / 2)
+  if position.is_wide() { sketch.gap_below(row, column) } else { sketch.gap_right_of(row, column) }
+}
+
+fn Drawing.state_at(self, position: Position) -> State {
+  @sketch.gaps[gap_at(@sketch, position)].state
 }
 
 fn Drawing.text_at(self, position: Position) -> Text {
   is_wide = position.is_wide()
-  match @piece_at(position) {
+  match piece_at(@sketch.grid, position) {
     :corner => "+"
     :square => @marks.get(position) else "   "
     :outer_wall => symbol(if @doors.has(position) { :open } else { :wall }, is_wide)
-    :gap(index) => symbol(@sketch.gaps[index].state, is_wide)
+    :gap => symbol(@state_at(position), is_wide)
   }
 }
 
@@ -107,11 +120,8 @@ pub fn Drawing.chart(self, labels: [Text]) -> Text {
   is_crowded = @marks.any((_, mark) => not mark.starts_with(" ") or not mark.ends_with(" "))
   padding = if is_crowded { 1 } else { 0 }
   picture = draw(grid, position => {
-    text = match @piece_at(position) {
-      :gap(index) if @sketch.gaps[index].state == :undecided => labels[index]
-      else => @text_at(position)
-    }
-
+    is_undecided = piece_at(grid, position) == :gap and @state_at(position) == :undecided
+    text = if is_undecided { labels[gap_at(@sketch, position)] } else { @text_at(position) }
     centered(text, if position.is_wide() { padding } else { 0 })
   })
 

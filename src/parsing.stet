@@ -28,13 +28,22 @@ pub fn parse(text: [u8]) -> Drawing {
   parse_lines(lines[top..bottom + 1]) catch e { fail SyntaxError { ..e, line: top + e.line } }
 }
 
+// What's been read so far. The sketch is only made once all of it has been, since a few thousand
+// blank lines under a long top wall would measure as millions of squares.
+data Reading {
+  grid: Grid,
+  gaps: List<(Position, State)> = [],
+  doors: Set<Position> = Set(),
+  marks: Map<Position, Text> = Map(),
+}
+
 fn parse_lines(lines: [[u8]]) -> Drawing {
   grid = measure(lines)
-  var drawing = Drawing { sketch: Sketch.blank(grid) }
+  var reading = Reading { grid }
   for down, line in lines {
     for across in 0..=2 * grid.columns {
       position = Position { down, across }
-      drawing.read_piece(position, position.characters_in(line))
+      reading.read_piece(position, position.characters_in(line))
     }
 
     beyond = Position { down, across: 2 * grid.columns + 1 }
@@ -45,7 +54,9 @@ fn parse_lines(lines: [[u8]]) -> Drawing {
   end = Position { down: lines.size, across: 0 }
   if lines.size <= 2 * grid.rows { fail end.error(:no_bottom_wall) }
 
-  drawing
+  var sketch = Sketch.blank(grid)
+  for (position, state) in reading.gaps { sketch.set(gap_at(sketch, position), state) }
+  Drawing { sketch, doors: reading.doors, marks: reading.marks }
 }
 
 fn measure(lines: [[u8]]) -> Grid {
@@ -58,8 +69,8 @@ fn measure(lines: [[u8]]) -> Grid {
   Grid.of_size(rows, columns) else fail start.error(:too_many_squares)
 }
 
-fn Drawing.read_piece(edit self, position: Position, characters: [u8]) {
-  match @piece_at(position) {
+fn Reading.read_piece(edit self, position: Position, characters: [u8]) {
+  match piece_at(@grid, position) {
     :corner => if characters != "+".bytes { fail position.error(:not_corner) }
     :square => {
       if not characters.all(byte => is_mark(byte)) { fail position.error(:not_mark) }
@@ -70,7 +81,7 @@ fn Drawing.read_piece(edit self, position: Position, characters: [u8]) {
       :open => @doors.add(position)
       :undecided => fail position.error(:undecided_outer_wall)
     }
-    :gap(index) => @sketch.set(index, read_state(position, characters))
+    :gap => @gaps.push((position, read_state(position, characters)))
   }
 }
 
