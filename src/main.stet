@@ -50,10 +50,24 @@ fn blank(rows: Length, columns: Length) -> Text {
 }
 
 fn count(sketch: Sketch) -> Text {
+  // It prints this sketch's count if any maze fits, and otherwise a reason that's true.
+  claim if has_perfect_completion(sketch) {
+    any counting.count(counted) returned total {
+      counted == sketch
+        and any report.total_line(shown) returned text { shown == total and result == text }
+    }
+  } else {
+    any report.no_mazes(obstacle) returned text { result == text and obstacle.is_in(sketch) }
+  }
+
   report.total_line(counting.count(sketch)) catch obstacle { report.no_mazes(obstacle) }
 }
 
 fn odds(paper: Drawing, options: OddsOptions) -> Text {
+  // It's only refused if no perfect maze fits, and then for a reason that's true.
+  claim fails == not has_perfect_completion(paper.sketch)
+  claim if fails obstacle { obstacle.is_in(paper.sketch) }
+
   found = counting.odds(paper.sketch)
   chart = report.odds_chart(paper, found)
   if options.counts { "{chart}\n{report.counts_table(paper.sketch, found)}" } else { chart }
@@ -81,6 +95,16 @@ fn save_choice(path: Path, choice: Choice) -> Drawing {
             }
         }
       }
+    }
+
+    // Once the drawing has been read, it's `apply` alone that accepts the choice or refuses it.
+    claim after drawing.parse(_) returned before {
+      succeeds == (choosing.apply(before.sketch, choice) returned _)
+        and if fails Refusal(reason) {
+          any choosing.apply(sketch, tried) failed Refusal(given) {
+            sketch == before.sketch and tried == choice and reason == given
+          }
+        }
     }
 
     var paper = drawing.parse(contents else fail io.error(path, :missing))
@@ -111,6 +135,10 @@ fn finish(paper: Drawing, seed: Int?) -> Text {
     }
   }
 
+  // It's only refused if no perfect maze fits, and then for a reason that's true.
+  claim fails == not has_perfect_completion(paper.sketch)
+  claim if fails obstacle { obstacle.is_in(paper.sketch) }
+
   // With a seed, nothing else is left to chance. Without one, no seed is made up.
   claim if seed is not none { Random.below never called }
   claim if seed is none { random.new never called }
@@ -126,6 +154,16 @@ fn finish(paper: Drawing, seed: Int?) -> Text {
 
 // Returns what to print.
 fn run(command: Command) -> Text {
+  // Only these three commands save anything, and they save the choice that was typed.
+  claim before save_choice(_, choice) {
+    match command {
+      :wall(_, first, second) => choice == Choice { first, second, state: :wall }
+      :open(_, first, second) => choice == Choice { first, second, state: :open }
+      :erase(_, first, second) => choice == Choice { first, second, state: :undecided }
+      else => false
+    }
+  }
+
   match command {
     :blank(rows, columns) => blank(rows, columns)
     :count(file) => count(load(file.path()).sketch)
