@@ -29,7 +29,7 @@ data OddsOptions {
 }
 
 data FinishOptions {
-  seed: Int?,  // any whole number, to get the same maze each time
+  seed: Int?,  // a whole number of up to 18 digits, to get the same maze each time
 }
 
 Command is cli.Cli
