@@ -136,3 +136,11 @@ test "whatever the marks, each chance stands alone in its gap, and all else is a
     expect line[middle - 2..middle + 3].trim() == chance_label(found.splits[index])
   }
 }
+
+test "a column's name stays over its squares, even past ZZZ" {
+  sketch = Sketch.blank(Grid { rows: 1, columns: 18_290 })
+  names = odds_chart(Drawing { sketch }, counting.odds(sketch)).cut('\n').0 + " "
+  for column in 0..18_290 {
+    expect names[6 * column + 3..6 * column + 8].trim() == grid.column_name(column)
+  }
+}
