@@ -126,7 +126,10 @@ pub fn Drawing.chart(self, labels: [Text]) -> Text {
   })
 
   margin = "{grid.rows}".size
-  letters = List.filled_by(grid.columns, column => "   {centered(column_name(column), padding)}")
+  letters = List.filled_by(grid.columns, column => {
+    centered(column_name(column), padding).pad_start(6 + 2 * padding)
+  })
+
   var lines: List<Text> = [" ".repeat(margin) + letters.join("")]
   for down, line in picture {
     number = if down % 2 == 1 { "{down / 2 + 1}" } else { "" }
