@@ -29,6 +29,17 @@ pub spec fn Grid.are_neighbors(self, first: Int, second: Int) -> Bool {
     and ((down == 0 and across == 1) or (down == 1 and across == 0))
 }
 
+// The two squares are in the same row, or the same column.
+pub fn Grid.are_in_line(self, a: Size, b: Size) -> Bool {
+  a / @columns == b / @columns or a % @columns == b % @columns
+}
+
+// The square's row is between those of the other two, and so is its column.
+pub spec fn Grid.is_between(self, square: Int, a: Int, b: Int) -> Bool {
+  min(a / @columns, b / @columns) <= square / @columns <= max(a / @columns, b / @columns)
+    and min(a % @columns, b % @columns) <= square % @columns <= max(a % @columns, b % @columns)
+}
+
 // A square's name is its column's letters, in either case, and then its row's number.
 pub spec fn Grid.is_name_of(self, name: [u8], square: Int) -> Bool {
   opaque

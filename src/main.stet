@@ -22,7 +22,10 @@ type Command =
   | wall(file: cli.File, square: Text, neighbor: Text)
   | open(file: cli.File, square: Text, neighbor: Text)   // make an opening
   | erase(file: cli.File, square: Text, neighbor: Text)  // make a gap undecided again
+  | route(file: cli.File, corners: Corners)              // open a route that turns at these squares
   | finish(file: cli.FileOrDash, FinishOptions)          // print a finished maze, chosen at random
+
+type Corners = List<Text> where it.size >= 2, "needs two or more squares"
 
 data OddsOptions {
   counts: Bool,  // also list each gap's exact counts
@@ -79,8 +82,8 @@ fn save_choice(path: Path, choice: Choice) -> Drawing {
 
   var saved: Drawing? = none
   io.update(path, contents => {
-    // What's saved is the drawing that was read, with nothing changed but the gap that was named.
-    // Unless that's erased, some perfect maze still fits, and nothing that was drawn is lost.
+    // What's saved is the drawing that was read, with nothing changed but the gaps that were named.
+    // Unless one is erased, some perfect maze still fits, and nothing that was drawn is lost.
     claim if succeeds {
       any drawing.parse(text) returned before {
         any Drawing.text(after) returned written {
@@ -88,7 +91,7 @@ fn save_choice(path: Path, choice: Choice) -> Drawing {
             and result == written.bytes
             and choice.turns(before.sketch, after.sketch)
             and after.keeps_doors_and_marks_of(before)
-            and if choice.state != :undecided {
+            and if choice.state() != :undecided {
               has_perfect_completion(after.sketch) and every i, gap in before.sketch.gaps {
                 gap.state == :undecided or after.sketch.gaps[i] == gap
               }
@@ -116,8 +119,8 @@ fn save_choice(path: Path, choice: Choice) -> Drawing {
   saved else panic("an update that succeeds has run its closure")
 }
 
-fn choose(path: Path, first: Str, second: Str, state: State) -> Text {
-  paper = save_choice(path, Choice { first, second, state })
+fn choose(path: Path, choice: Choice) -> Text {
+  paper = save_choice(path, choice)
 
   // An erasure has succeeded even if there's still no maze to give odds for.
   odds(paper, OddsOptions { counts: false }) catch obstacle { report.no_mazes(obstacle) }
@@ -154,12 +157,13 @@ fn finish(paper: Drawing, seed: Int?) -> Text {
 
 // Returns what to print.
 fn run(command: Command) -> Text {
-  // Only these three commands save anything, and they save the choice that was typed.
+  // Only these four commands save anything, and they save the choice that was typed.
   claim before save_choice(_, choice) {
     match command {
-      :wall(_, first, second) => choice == Choice { first, second, state: :wall }
-      :open(_, first, second) => choice == Choice { first, second, state: :open }
-      :erase(_, first, second) => choice == Choice { first, second, state: :undecided }
+      :wall(_, first, second) => choice == :gap(first, second, :wall)
+      :open(_, first, second) => choice == :gap(first, second, :open)
+      :erase(_, first, second) => choice == :gap(first, second, :undecided)
+      :route(_, corners) => choice == :route(corners)
       else => false
     }
   }
@@ -168,9 +172,10 @@ fn run(command: Command) -> Text {
     :blank(rows, columns) => blank(rows, columns)
     :count(file) => count(load(file.path()).sketch)
     :odds(file, options) => odds(load(file.path()), options)
-    :wall(file, square, neighbor) => choose(file.path(), square, neighbor, :wall)
-    :open(file, square, neighbor) => choose(file.path(), square, neighbor, :open)
-    :erase(file, square, neighbor) => choose(file.path(), square, neighbor, :undecided)
+    :wall(file, square, neighbor) => choose(file.path(), :gap(square, neighbor, :wall))
+    :open(file, square, neighbor) => choose(file.path(), :gap(square, neighbor, :open))
+    :erase(file, square, neighbor) => choose(file.path(), :gap(square, neighbor, :undecided))
+    :route(file, corners) => choose(file.path(), :route(corners))
     :finish(file, options) => finish(load(file.path()), options.seed)
   }
 }

@@ -134,12 +134,69 @@ fn expect_error(command: Str, exit_code: u8, message: Str) {
   expect run_command(command) == CommandResult { exit_code, stderr: "mazes: {message}\n" }
 }
 
+const castle = """
+  +   +---+---+---+
+  | S     ?   ?   |
+  + ? +---+ ? + ? +
+  |   ?   ?   |   |
+  + ? +   + ? + ? +
+  |   ?   ?   ? F
+  +---+---+---+---+
+
+  """
+
+test "a route opens the gaps between its corners, and shows the new odds" with scenarios {
+  stdout = """
+         A     B     C     D
+      +     +-----+-----+-----+
+    1 |  S       43%   71%    |
+      +     +-----+ 43% + 71% +
+    2 |    no           |     |
+      +     +     +     + 71% +
+    3 |          no        F
+      +-----+-----+-----+-----+
+
+    An undecided gap shows its chance of being open, or yes or no if that's certain.
+    7 perfect mazes fit this sketch.
+
+    """
+  with_sketch(castle, () => {
+    expect run_command("route sketch A1 a3 B3 B2 C2 C3 D3") == CommandResult { stdout }
+    expect run_command("odds sketch") == CommandResult { stdout }
+    expect run_command("route sketch D3 C3 D3") == CommandResult { stdout }
+  })
+}
+
+test "a route that can't be drawn says why, and none of it is saved" with scenarios {
+  crosses = "refused: the route crosses the wall between"
+  crooked = "a route goes straight to another square in its row or column, so not from"
+  with_sketch(castle, () => {
+    expect_error(
+      "route sketch A1 C1 C2 A2 A1",
+      1,
+      "refused: with that choice no perfect maze fits, because the openings make a loop, "
+        + "A1-A2-B2-C2-C1-B1-A1",
+    )
+    expect_error("route sketch A2 D2 B2 B1", 1, "{crosses} C2 and D2, so erase it first")
+    expect_error("route sketch B3 B1 D1 D2 A2", 1, "{crosses} B1 and B2, so erase it first")
+    expect_error("route sketch A1 A3 B2", 2, "{crooked} A3 to B2")
+    expect_error("route sketch A1 A3 a3", 2, "{crooked} A3 to A3")
+    expect_error("route sketch A1 A3 E3", 2, "there's no square E3, only A1 to D3")
+    for too_few in ["route sketch", "route sketch A1"] {
+      expect run_command(too_few) is CommandResult { exit_code: 2, stdout: "", .. }
+    }
+
+    expect read_file("sketch") == castle
+  })
+}
+
 // Either wall is allowed alone, but together they would cut off A1.
 table Concurrent | arguments: Str {
   wall_right     | "wall sketch A1 B1"
   wall_below     | "wall sketch A1 A2"
   erase          | "erase sketch A1 B1"
   count          | "count sketch"
+  route          | "route sketch A2 A1 C1"
 }
 
 test "two commands at once act as if one ran after the other" (
@@ -151,6 +208,10 @@ test "two commands at once act as if one ran after the other" (
 
 test "whatever fails, the file has the old sketch or the new one" with scenarios {
   with_sketch(blank_2_by_3, () => check_all_or_nothing("wall sketch A1 B1"))
+}
+
+test "whatever fails, the file has all of a route or none of it" with scenarios {
+  with_sketch(blank_2_by_3, () => check_all_or_nothing("route sketch A2 A1 C1 C2"))
 }
 
 test "finish prints the maze with its doors and marks, and leaves the file alone" with scenarios {

@@ -39,6 +39,23 @@ pub fn completions(sketch: Sketch) -> List<Sketch> {
   completions(changed(sketch, index, :wall)) + completions(changed(sketch, index, :open))
 }
 
+// Walks from corner to corner, a square at a time, and returns the indexes of the gaps on the way.
+pub fn gaps_crossed(sketch: Sketch, corners: [Int]) -> List<Int> {
+  columns = sketch.grid.columns
+  var crossed = List<Int>(), at = corners[0]
+  for corner in corners {
+    while at != corner {
+      next = at + (corner - at).sign() * if corner / columns == at / columns { 1 } else { columns }
+      index =
+        sketch.gaps.find_where(gap => gap.first == min(at, next) and gap.second == max(at, next))
+      crossed.push(index else panic("the corners are in line"))
+      at = next
+    }
+  }
+
+  crossed
+}
+
 pub fn changed(take sketch: Sketch, index: Int, state: State) -> Sketch {
   sketch.set(index, state)
   sketch

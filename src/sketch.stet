@@ -14,6 +14,11 @@ pub fn Gap.joins(self, a: Int, b: Int) -> Bool {
 
 pub spec fn Gap.touches(self, square: Int) -> Bool { @first == square or @second == square }
 
+// The straight run from one square to the other passes both sides of the gap.
+pub spec fn Gap.is_on_run(self, grid: Grid, from: Int, to: Int) -> Bool {
+  grid.is_between(@first, from, to) and grid.is_between(@second, from, to)
+}
+
 // The gaps are in the order that they're met when the drawing is read line by line.
 pub type Sketch { pub readonly grid: Grid, pub readonly gaps: List<Gap> }
   claim every gap in @gaps { gap.first < gap.second < @grid.rows * @grid.columns }
@@ -102,6 +107,19 @@ pub fn Sketch.gaps_around(self, square: Size) -> List<Size> {
   if column < @grid.columns - 1 { around.push(@gap_right_of(row, column)) }
   if row < @grid.rows - 1 { around.push(@gap_below(row, column)) }
   around
+}
+
+// The indexes of the gaps on a straight run, in the order that it meets them.
+pub fn Sketch.gaps_along(self, from: Size, to: Size) -> List<Size> {
+  (first, last) = (min(from, to), max(from, to))
+  (row, column) = (first / @grid.columns, first % @grid.columns)
+  along: List<Size> = if last / @grid.columns == row {
+    List.filled_by(last % @grid.columns - column, step => @gap_right_of(row, column + step))
+  } else {
+    List.filled_by(last / @grid.columns - row, step => @gap_below(row + step, column))
+  }
+
+  if from <= to { along } else { along.reversed() }
 }
 
 pub fn Sketch.is_finished(self) -> Bool { @gaps.all(gap => gap.state != :undecided) }
