@@ -22,10 +22,11 @@ type Command =
   | wall(file: cli.File, square: Text, neighbor: Text)
   | open(file: cli.File, square: Text, neighbor: Text)   // make an opening
   | erase(file: cli.File, square: Text, neighbor: Text)  // make a gap undecided again
-  | route(file: cli.File, corners: Corners)              // open a route that turns at these squares
-  | finish(file: cli.FileOrDash, FinishOptions)          // print a finished maze, chosen at random
+  // open a route through its corners, as in A1 A3 B3
+  | route(file: cli.File, square: Text, squares: Squares)
+  | finish(file: cli.FileOrDash, FinishOptions)  // print a finished maze, chosen at random
 
-type Corners = List<Text> where it.size >= 2, "needs two or more squares"
+type Squares = List<Text> where it.size > 0
 
 data OddsOptions {
   counts: Bool,  // also list each gap's exact counts
@@ -163,7 +164,7 @@ fn run(command: Command) -> Text {
       :wall(_, first, second) => choice == :gap(first, second, :wall)
       :open(_, first, second) => choice == :gap(first, second, :open)
       :erase(_, first, second) => choice == :gap(first, second, :undecided)
-      :route(_, corners) => choice == :route(corners)
+      :route(_, first, rest) => choice is :route(corners) and corners == [first] + rest
       else => false
     }
   }
@@ -175,7 +176,7 @@ fn run(command: Command) -> Text {
     :wall(file, square, neighbor) => choose(file.path(), :gap(square, neighbor, :wall))
     :open(file, square, neighbor) => choose(file.path(), :gap(square, neighbor, :open))
     :erase(file, square, neighbor) => choose(file.path(), :gap(square, neighbor, :undecided))
-    :route(file, corners) => choose(file.path(), :route(corners))
+    :route(file, square, squares) => choose(file.path(), :route([square] + squares))
     :finish(file, options) => finish(load(file.path()), options.seed)
   }
 }
