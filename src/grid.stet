@@ -65,13 +65,26 @@ pub fn Grid.name(self, square: Size) -> Text {
 pub fn Grid.square_named(self, name: Str) -> Size? {
   claim every square: Size { (result == square) == @is_name_of(name, square) }
 
-  for square in 0..@square_count() {
-    own_name = @name(square)
-    proof square_has_one_name(self, square, own_name, name)
-    if own_name.equals_no_case_ascii(name) { return square }
+  split = name.bytes.find_where(byte => not byte.is_letter()) else name.size
+  column = try @column_named(name.bytes[..split])
+  row = try name.bytes[split..].parse_digits(10)
+  if row < 1 or row > @rows { return none }
+
+  // This rules out other spellings of the number, such as A01.
+  square = @square_at(row - 1, column)
+  own_name = @name(square)
+  proof square_has_one_name(self, square, own_name, name)
+  if own_name.equals_no_case_ascii(name) { square } else { none }
+}
+
+fn Grid.column_named(self, letters: [u8]) -> Size? {
+  var number = 0
+  for letter in letters {
+    number = 26 * number + Int(letter.lower_ascii() - 'a') + 1
+    if number > @columns { return none }
   }
 
-  none
+  Size.of(number - 1)
 }
 
 // Column 0 is A, and AA comes after Z.
@@ -87,3 +100,25 @@ expect Grid { rows: 2, columns: 3 }.name(5) == "C2"
 expect [25, 26, 701, 702].map(column => column_name(column)) == ["Z", "AA", "ZZ", "AAA"]
 expect Grid { rows: 12, columns: 30 }.square_named("aD11") == 329
 expect Grid { rows: 12, columns: 30 }.square_named("A01") is none
+
+test "every square is found by its name, and none that's off the paper" {
+  (grid, larger) = (Grid { rows: 11, columns: 703 }, Grid { rows: 12, columns: 705 })
+  for square in 0..larger.square_count() {
+    (row, column) = (square / 705, square % 705)
+    expected = if row < 11 and column < 703 { some(row * 703 + column) } else { none }
+    expect grid.square_named(larger.name(square)) == expected
+  }
+
+  for name in [
+    "1",
+    "A",
+    "A+1",
+    "A1 ",
+    "A1A",
+    "\u{e9}1",
+    "Z".repeat(30) + "1",
+    "A" + "9".repeat(30),
+  ] {
+    expect grid.square_named(name) is none
+  }
+}
