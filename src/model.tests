@@ -30,6 +30,22 @@ pub fn is_perfect(maze: Sketch) -> Bool {
   true
 }
 
+// The squares of a perfect maze's route, including both ends.
+pub fn route(maze: Sketch, from: Int, to: Int) -> List<Int> {
+  var trails: List<List<Int>> = [[from]]
+  while trails.pop() is some(trail) {
+    at = trail[trail.size - 1]
+    if at == to { return trail }
+    for gap in maze.gaps {
+      if gap.state != :open or (gap.first != at and gap.second != at) { continue }
+      next = gap.first + gap.second - at
+      if not trail.has(next) { trails.push(trail + [next]) }
+    }
+  }
+
+  panic("a perfect maze has a route")
+}
+
 // Tries every way of deciding the undecided gaps.
 pub fn completions(sketch: Sketch) -> List<Sketch> {
   index = sketch.gaps.find_where(gap => gap.state == :undecided) else {

@@ -53,6 +53,20 @@ pub spec fn has_perfect_completion(sketch: Sketch) -> Bool {
   }
 }
 
+pub spec fn is_route_in_every_maze(sketch: Sketch, squares: [Int], from: Int, to: Int) -> Bool {
+  every maze: Sketch {
+    if completes(maze.gaps, sketch.gaps)
+        and is_perfect(maze.gaps, sketch.grid.rows * sketch.grid.columns) {
+      is_route(maze.gaps, squares, from, to)
+    }
+  }
+}
+
+// Every perfect maze that fits has the same route between the two squares.
+pub spec fn is_decided(sketch: Sketch, from: Int, to: Int) -> Bool {
+  any route: Route { is_route_in_every_maze(sketch, route.squares, from, to) }
+}
+
 // Openings lead through three or more different squares in turn, and back to the first.
 pub spec fn is_ring(gaps: [Gap], squares: [Int]) -> Bool {
   squares.size >= 3

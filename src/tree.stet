@@ -54,6 +54,32 @@ pub fn fit(sketch: Sketch) -> Sketch {
   claim terminates
   claim never panics
 
+  tree = span(sketch)
+  maze = sketch.completed(gap => tree.links(gap.first, gap.second))
+
+  proof tree_is_perfect(tree, maze.gaps)
+  maze
+}
+
+// Returns the route between two squares in one of the mazes that fit, or fails with an Obstacle.
+pub fn route(sketch: Sketch, from: Size, to: Size) -> List<Size> {
+  require from < sketch.grid.square_count(), to < sketch.grid.square_count()
+  claim if succeeds {
+    any maze: Sketch {
+      completes(maze.gaps, sketch.gaps)
+        and is_perfect(maze.gaps, sketch.grid.rows * sketch.grid.columns)
+        and is_route(maze.gaps, result, from, to)
+    }
+  }
+
+  claim fails == not has_perfect_completion(sketch)
+  claim if fails obstacle { obstacle.is_in(sketch) }
+
+  span(sketch).route(from, to)
+}
+
+// Returns a tree that reaches every square and uses every opening, or fails with an Obstacle.
+fn span(sketch: Sketch) -> Tree {
   tree = grow(sketch)
   if tree.depths.has(unreached) {
     squares = tree.smaller_side()
@@ -70,10 +96,7 @@ pub fn fit(sketch: Sketch) -> Sketch {
     }
   }
 
-  maze = sketch.completed(gap => tree.links(gap.first, gap.second))
-
-  proof tree_is_perfect(tree, maze.gaps)
-  maze
+  tree
 }
 
 // Reaches every square that it can. It only goes through an undecided gap when no opening is left
