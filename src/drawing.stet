@@ -24,6 +24,16 @@ pub spec fn Drawing.keeps_doors_and_marks_of(self, other: Drawing) -> Bool {
 // and the square A1 is at (1, 1).
 pub data Position { down: Size, across: Size }
 
+fn position_of(grid: Grid, square: Size) -> Position {
+  Position { down: square / grid.columns * 2 + 1, across: square % grid.columns * 2 + 1 }
+}
+
+// The square's whole mark is this letter, in either case and anywhere in the square.
+pub fn Drawing.is_marked(self, square: Size, letter: Str) -> Bool {
+  @marks.get(position_of(@sketch.grid, square)) is some(mark)
+    and mark.trim().equals_no_case_ascii(letter)
+}
+
 // What is at a position.
 type Piece = corner | square | outer_wall | gap
 
@@ -110,8 +120,9 @@ pub fn Drawing.text(self) -> Text {
 }
 
 // A wider picture, with the names of the rows and columns, and a label in each undecided gap.
-// `labels` has up to three characters for each of the sketch's gaps.
-pub fn Drawing.chart(self, labels: [Text]) -> Text {
+// `labels` has up to three characters for each of the sketch's gaps. A route is shown by stars, in
+// its gaps and its unmarked squares.
+pub fn Drawing.chart(self, labels: [Text], route: [Size] = []) -> Text {
   require labels.size == @sketch.gaps.size
 
   grid = @sketch.grid
@@ -119,9 +130,17 @@ pub fn Drawing.chart(self, labels: [Text]) -> Text {
   // A mark that reaches the side of its square would run into a label, making "7" and "5%" "75%".
   is_crowded = @marks.any((_, mark) => not mark.starts_with(" ") or not mark.ends_with(" "))
   padding = if is_crowded { 1 } else { 0 }
+  on_route = positions_along(grid, route)
   picture = draw(grid, position => {
     is_undecided = piece_at(grid, position) == :gap and @state_at(position) == :undecided
-    text = if is_undecided { labels[gap_at(@sketch, position)] } else { @text_at(position) }
+    text = if on_route.has(position) {
+      @marks.get(position) else "*"
+    } else if is_undecided {
+      labels[gap_at(@sketch, position)]
+    } else {
+      @text_at(position)
+    }
+
     centered(text, if position.is_wide() { padding } else { 0 })
   })
 
@@ -137,6 +156,18 @@ pub fn Drawing.chart(self, labels: [Text]) -> Text {
   }
 
   join_lines(lines)
+}
+
+// The positions of a route's squares, and of the gaps between them.
+fn positions_along(grid: Grid, route: [Size]) -> Set<Position> {
+  squares = route.map(square => position_of(grid, square))
+  var positions = Set.of(squares)
+  for i in 1..squares.size {
+    (a, b) = (squares[i - 1], squares[i])
+    positions.add(Position { down: (a.down + b.down) / 2, across: (a.across + b.across) / 2 })
+  }
+
+  positions
 }
 
 // Makes the text three characters wide, with `padding` more on each side, which a wall fills.

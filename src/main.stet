@@ -11,6 +11,7 @@ import ./grid { Grid, Length }
 import ./perfect { completes, has_perfect_completion, is_perfect }
 import ./report
 import ./sketch { Sketch, State }
+import ./solving { Ends, UnclearEnds }
 import ./tree { Obstacle }
 
 // Counts the perfect mazes that fit a half-drawn sketch, and finishes it fairly.
@@ -24,6 +25,7 @@ type Command =
   | erase(file: cli.File, square: Text, neighbor: Text)  // make a gap undecided again
   // open a route through its corners, as in A1 A3 B3
   | route(file: cli.File, square: Text, squares: Squares)
+  | solve(file: cli.FileOrDash)                  // print the answer key: the route from S to F
   | finish(file: cli.FileOrDash, FinishOptions)  // print a finished maze, chosen at random
 
 type Squares = List<Text> where it.size > 0
@@ -39,6 +41,7 @@ data FinishOptions {
 Command is cli.Cli
 
 type TooManySquares {}
+type UndecidedRoute {}
 
 const exit_refused: u8 = 1
 const exit_bad_input: u8 = 2
@@ -127,6 +130,11 @@ fn choose(path: Path, choice: Choice) -> Text {
   odds(paper, OddsOptions { counts: false }) catch obstacle { report.no_mazes(obstacle) }
 }
 
+fn solve(paper: Drawing) -> Text {
+  route = solving.decided_route(paper.sketch, Ends.of_drawing(paper)) else fail UndecidedRoute {}
+  report.answer_key(paper, route)
+}
+
 fn finish(paper: Drawing, seed: Int?) -> Text {
   // What's printed is a perfect maze that keeps all that was drawn, even the doors and marks.
   claim if succeeds {
@@ -177,6 +185,7 @@ fn run(command: Command) -> Text {
     :open(file, square, neighbor) => choose(file.path(), :gap(square, neighbor, :open))
     :erase(file, square, neighbor) => choose(file.path(), :gap(square, neighbor, :undecided))
     :route(file, square, squares) => choose(file.path(), :route([square] + squares))
+    :solve(file) => solve(load(file.path()))
     :finish(file, options) => finish(load(file.path()), options.seed)
   }
 }
@@ -191,6 +200,8 @@ fn main() -> u8 {
     return match failure {
       Obstacle(e) => report_error(exit_refused, "no perfect maze fits, because {e.describe()}")
       Refusal(e) => report_error(exit_refused, "refused: {e.describe()}")
+      UndecidedRoute(_) => report_error(exit_refused, "the route isn't decided yet")
+      UnclearEnds(_) => report_error(exit_bad_input, "one square must be marked S and one F")
       NoSuchGap(e) => report_error(exit_bad_input, e.describe())
       TooManySquares(_) => report_error(exit_bad_input, "that's too many squares to number")
       SyntaxError(e) => report_error(exit_bad_input, e.describe())

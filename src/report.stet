@@ -1,4 +1,4 @@
-// Puts counts and odds into words.
+// Puts counts, odds and routes into words.
 import big { Nat }
 import unicode
 import ./counting { Odds, Split }
@@ -25,6 +25,13 @@ pub fn odds_chart(drawing: Drawing, odds: Odds) -> Text {
   }
 
   "{chart}\n{legend}{total_line(odds.total)}"
+}
+
+// The sketch with the route starred, and then the route's length and its squares.
+pub fn answer_key(drawing: Drawing, route: [Size]) -> Text {
+  chart = drawing.chart(drawing.sketch.gaps.map(_ => Text("?")), route)
+  names = route.map(square => drawing.sketch.grid.name(square))
+  "{chart}\nThe route from S to F has {route.size.with_commas()} squares.\n{names.join(" ")}\n"
 }
 
 // A line for every gap, with its exact counts.

@@ -3,6 +3,7 @@ import ./drawing
 import ./grid { Grid }
 import ./model
 import ./paper
+import ./tree
 
 expect total_line(Nat.from_u64(1)) == "1 perfect maze fits this sketch.\n"
 expect total_line(Nat.from_u64(100_352)) == "100,352 perfect mazes fit this sketch.\n"
@@ -135,6 +136,39 @@ test "whatever the marks, each chance stands alone in its gap, and all else is a
     middle = left + step * (gap.first % columns + gap.second % columns + 1)
     expect line[middle - 2..middle + 3].trim() == chance_label(found.splits[index])
   }
+}
+
+test "the key has a star at each step of the route, and is otherwise the sketch as it's charted" (
+  rows: SmallLength,
+  columns: SmallLength,
+  seed: Int,
+) {
+  var rng = random.new(seed)
+  sketch = model.half_drawn(Grid { rows, columns }, rows * columns, edit rng)
+  drawn = paper.with_doors_and_marks(sketch, edit rng)
+  route = model.route(tree.fit(sketch), rng.below(rows * columns), rng.below(rows * columns))
+  var expected =
+    drawn.chart(sketch.gaps.map(_ => Text("?"))).lines().map(line => line.pad_end(100).into_bytes())
+  left = expected[1].find('+') else panic("the top wall has corners")
+  step = (expected[1].trim().size - 1) / (2 * columns)
+  for i, a in route {
+    for b in route[max(i - 1, 0)..i + 1] {
+      (down, across) = (a / columns + b / columns + 1, a % columns + b % columns + 1)
+      if not drawn.marks.has(drawing.Position { down, across }) {
+        expected[down + 1][left + step * across] = '*'
+      }
+    }
+  }
+
+  chart = expected.map(line => "{line.utf8_lossy().trim_end()}\n").join("")
+  names = route.map(square => paper.name(square, columns)).join(" ")
+  expect answer_key(drawn, route.map(square => Size(square)))
+    == "{chart}\nThe route from S to F has {route.size} squares.\n{names}\n"
+}
+
+test "a long route's length has commas" {
+  drawn = Drawing { sketch: Sketch.blank(Grid { rows: 1200, columns: 1 }) }
+  expect answer_key(drawn, List.filled_by(1200, square => square)).contains(" has 1,200 squares.\n")
 }
 
 test "a column's name stays over its squares, even past ZZZ" {

@@ -1,9 +1,28 @@
 // The route from the start to the end, once it's the same in every maze that fits a sketch.
+import ./drawing { Drawing }
 import ./perfect { has_perfect_completion, is_decided, is_route_in_every_maze }
 import ./sketch { Sketch }
 import ./tree
 
 pub data Ends { start: Size, end: Size }
+
+pub type UnclearEnds {}
+
+// Fails with UnclearEnds unless exactly one square is marked S, and one F.
+pub fn Ends.of_drawing(paper: Drawing) -> Ends {
+  Ends { start: only_square_marked(paper, "S"), end: only_square_marked(paper, "F") }
+}
+
+fn only_square_marked(paper: Drawing, letter: Str) -> Size {
+  var found: Size? = none
+  for square in 0..paper.sketch.grid.square_count() {
+    if not paper.is_marked(square, letter) { continue }
+    if found is not none { fail UnclearEnds {} }
+    found = square
+  }
+
+  found else fail UnclearEnds {}
+}
 
 const unreached = -1
 
