@@ -1,8 +1,15 @@
 // Picks one of the mazes that fit a sketch, each as likely as any other.
+import big { Integer }
 import ./perfect { completes, has_perfect_completion, is_perfect }
 import ./rooms { Link, Rooms }
 import ./sketch { Sketch }
+import ./solving { Ends }
 import ./tree
+
+// Why no maze with a long enough route was picked. After giving up, there may still be one.
+pub type TooShort = decided(length: Size) | gave_up(longest: Size)
+
+const most_tries = 10_000
 
 // `random_below(n)` has to give each number from 0 to n - 1 the same chance. If no maze fits, this
 // fails with the Obstacle that says why.
@@ -27,6 +34,41 @@ pub fn finish(sketch: Sketch, random_below: fn(Int) -> Int) -> Sketch {
 
   // Nothing is left to decide, so this only checks the maze, and gives it back.
   tree.fit(maze) catch _ { panic("a spanning tree of the rooms makes a perfect maze") }
+}
+
+// Picks a maze whose route has at least this many squares, or fails with an Obstacle or TooShort.
+// Each try starts afresh, since lengthening a maze that fell short would favor some over others.
+pub fn finish_at_least(
+  sketch: Sketch,
+  ends: Ends,
+  least: Integer,
+  random_below: fn(Int) -> Int,
+) -> Sketch {
+  if solving.decided_route(sketch, ends) is some(route) and is_short(route.size, least) {
+    fail TooShort.decided(route.size)
+  }
+
+  var longest: Size = 0
+  for _ in 0..most_tries {
+    maze = finish(sketch, random_below)
+    length = tree.route(maze, ends.start, ends.end).size
+    if not is_short(length, least) { return maze }
+    longest = max(longest, length)
+  }
+
+  fail TooShort.gave_up(longest)
+}
+
+fn is_short(length: Size, least: Integer) -> Bool { Integer.from_int(length).compare(least) < 0 }
+
+pub fn TooShort.describe(self) -> Text {
+  match self {
+    :decided(length) => "the route is already decided, and has only {length.with_commas()} squares"
+    :gave_up(longest) => {
+      tries = most_tries.with_commas()
+      "gave up after {tries} tries, in which the longest route had {longest.with_commas()} squares"
+    }
+  }
 }
 
 // Wilson's algorithm. The better-known ways to make a maze, such as a depth-first search or

@@ -33,11 +33,25 @@ test "no maze is favored" {
     sketch.set(sketch.gap_below(1, 1), :wall)
   }
 
-  mazes = model.completions(sketch)
+  expect_even_picks(model.completions(sketch), () => finish(sketch, n => rng.below(n)))
+}
+
+test "no maze that's long enough is favored, and no other is picked" {
+  var rng = random.new(14)
+  (sketch, ends) = (Sketch.blank(Grid { rows: 3, columns: 3 }), Ends { start: 0, end: 5 })
+  long = model.completions(sketch).filter(maze => model.route(maze, 0, 5).size >= 6)
+  expect long.any(maze => model.route(maze, 0, 5).size == 8)
+  expect_even_picks(
+    long,
+    () => finish_at_least(sketch, ends, Integer.from_int(6), n => rng.below(n)),
+  )
+}
+
+fn expect_even_picks<E>(mazes: [Sketch], pick: fn() -> Sketch fails E) {
   fair_share = 500
   var picks = List.filled(mazes.size, 0)
   for _ in 0..fair_share * mazes.size {
-    position = mazes.find(finish(sketch, n => rng.below(n))) else panic("that maze doesn't fit")
+    position = mazes.find(pick()) else panic("that maze doesn't fit")
     picks[position] += 1
   }
 
@@ -123,4 +137,31 @@ test "in a larger sketch, each gap is opened as often as its odds say" {
     // This allows four standard deviations, which is nothing at all for a gap that's certain.
     expect (opened - expected).abs() <= 4.0 * (expected * (1.0 - chance)).sqrt()
   }
+}
+
+test "giving up takes just 10,000 mazes, and reports the longest of their routes" {
+  sketch = Sketch.blank(Grid { rows: 5, columns: 5 })
+  var rng = random.new(15), model_rng = random.new(15)
+  lengths = List.filled_by(10_000, _ => {
+    model.route(finish(sketch, n => model_rng.below(n)), 0, 24).size
+  })
+
+  expect finish_at_least(
+    sketch,
+    Ends { start: 0, end: 24 },
+    Integer.from_int(26),
+    n => rng.below(n),
+  ) fails TooShort.gave_up(longest) and longest == lengths.max()
+  expect rng.below(1 << 60) == model_rng.below(1 << 60)
+}
+
+test "a route that's decided and too short is refused without a try" {
+  var sketch = Sketch.blank(Grid { rows: 2, columns: 3 })
+  sketch.set(sketch.gap_right_of(0, 0), :open)
+  expect finish_at_least(
+    sketch,
+    Ends { start: 0, end: 1 },
+    Integer.from_int(3),
+    _ => panic("it drew"),
+  ) fails TooShort.decided(2)
 }

@@ -1,4 +1,5 @@
 // The command line of `mazes`.
+import big { Integer }
 import cli
 import io
 import random
@@ -6,7 +7,7 @@ import system
 import ./choosing { Choice, NoSuchGap, Refusal }
 import ./counting
 import ./drawing { Drawing, SyntaxError }
-import ./finishing
+import ./finishing { TooShort }
 import ./grid { Grid, Length }
 import ./perfect { completes, has_perfect_completion, is_perfect }
 import ./report
@@ -25,8 +26,9 @@ type Command =
   | erase(file: cli.File, square: Text, neighbor: Text)  // make a gap undecided again
   // open a route through its corners, as in A1 A3 B3
   | route(file: cli.File, square: Text, squares: Squares)
-  | solve(file: cli.FileOrDash)                  // print the answer key: the route from S to F
-  | finish(file: cli.FileOrDash, FinishOptions)  // print a finished maze, chosen at random
+  | solve(file: cli.FileOrDash)  // print the answer key: the route from S to F
+  // print a random maze, with a long route if --at-least N
+  | finish(file: cli.FileOrDash, FinishOptions)
 
 type Squares = List<Text> where it.size > 0
 
@@ -35,8 +37,13 @@ data OddsOptions {
 }
 
 data FinishOptions {
-  seed: Int?,  // a whole number of up to 18 digits, to get the same maze each time
+  seed: Int?,              // a whole number of up to 18 digits, to get the same maze each time
+  at_least: LeastLength?,  // the fewest squares that the route from S to F may have
 }
+
+type LeastLength = Integer where it.sign() > 0, "has to be a whole number from 1 up"
+
+FinishOptions is cli.Cli { at_least as "--at-least N" }
 
 Command is cli.Cli
 
@@ -135,7 +142,7 @@ fn solve(paper: Drawing) -> Text {
   report.answer_key(paper, route)
 }
 
-fn finish(paper: Drawing, seed: Int?) -> Text {
+fn finish(paper: Drawing, seed: Int?, at_least: Integer? = none) -> Text {
   // What's printed is a perfect maze that keeps all that was drawn, even the doors and marks.
   claim if succeeds {
     any Drawing.text(drawn) returned text {
@@ -147,9 +154,9 @@ fn finish(paper: Drawing, seed: Int?) -> Text {
     }
   }
 
-  // It's only refused if no perfect maze fits, and then for a reason that's true.
-  claim fails == not has_perfect_completion(paper.sketch)
-  claim if fails obstacle { obstacle.is_in(paper.sketch) }
+  // Unless a length is asked for, it's only refused if no perfect maze fits. That reason is true.
+  claim if at_least is none { fails == not has_perfect_completion(paper.sketch) }
+  claim if fails Obstacle(obstacle) { obstacle.is_in(paper.sketch) }
 
   // With a seed, nothing else is left to chance. Without one, no seed is made up.
   claim if seed is not none { Random.below never called }
@@ -157,11 +164,22 @@ fn finish(paper: Drawing, seed: Int?) -> Text {
 
   // There are more 8 by 8 mazes than there are seeds, so making up a seed would rule most out.
   var seeded = seed.map(number => random.new(number))
-  maze = finishing.finish(paper.sketch, n => {
-    if edit seeded is some(rng) { rng.below(n) } else { Random.below(n) }
-  })
+  maze = if at_least is some(least) {
+    finishing.finish_at_least(
+      paper.sketch,
+      Ends.of_drawing(paper),
+      least,
+      n => draw(edit seeded, n),
+    )
+  } else {
+    finishing.finish(paper.sketch, n => draw(edit seeded, n))
+  }
 
   Drawing { ..paper, sketch: maze }.text()
+}
+
+fn draw(edit seeded: random.Rng?, limit: Int) -> Int {
+  if edit seeded is some(rng) { rng.below(limit) } else { Random.below(limit) }
 }
 
 // Returns what to print.
@@ -186,7 +204,7 @@ fn run(command: Command) -> Text {
     :erase(file, square, neighbor) => choose(file.path(), :gap(square, neighbor, :undecided))
     :route(file, square, squares) => choose(file.path(), :route([square] + squares))
     :solve(file) => solve(load(file.path()))
-    :finish(file, options) => finish(load(file.path()), options.seed)
+    :finish(file, options) => finish(load(file.path()), options.seed, options.at_least)
   }
 }
 
@@ -200,6 +218,7 @@ fn main() -> u8 {
     return match failure {
       Obstacle(e) => report_error(exit_refused, "no perfect maze fits, because {e.describe()}")
       Refusal(e) => report_error(exit_refused, "refused: {e.describe()}")
+      TooShort(e) => report_error(exit_refused, e.describe())
       UndecidedRoute(_) => report_error(exit_refused, "the route isn't decided yet")
       UnclearEnds(_) => report_error(exit_bad_input, "one square must be marked S and one F")
       NoSuchGap(e) => report_error(exit_bad_input, e.describe())

@@ -32,6 +32,15 @@ test "blank prints a sketch to start from" with scenarios {
   })
 }
 
+test "the help shows route, solve and --at-least" with scenarios {
+  with_sketch("", () => {
+    help = run_command("--help").stdout
+    expect ["route FILE SQUARE SQUARE", "solve FILE", "--at-least N"].all(
+      part => help.contains(part)
+    )
+  })
+}
+
 test "count reads a file or standard input" with scenarios {
   with_sketch(blank_2_by_3, () => {
     expected = CommandResult { stdout: "15 perfect mazes fit this sketch.\n" }
@@ -243,6 +252,7 @@ test "there has to be one S and one F, before it's asked whether a maze fits" wi
   squares = each("   ?   ?   ", " S ?   ?Fox", "SF ?   ? F ", " S ?s  ? F ", " S ? F |  f")
   with_sketch(corridor(squares), () => {
     expect_error("solve sketch", 2, "one square must be marked S and one F")
+    expect_error("finish sketch --at-least 2", 2, "one square must be marked S and one F")
   })
 }
 
@@ -250,6 +260,7 @@ test "if no maze fits there's no route, even between ends that are joined" with 
   with_sketch(corridor(" S   F |   "), () => {
     expect run_command("finish sketch").exit_code == 1
     expect run_command("solve sketch") == run_command("finish sketch")
+    expect run_command("finish sketch --at-least 3") == run_command("finish sketch")
   })
 }
 
@@ -290,6 +301,52 @@ test "only a seed repeats a maze" with scenarios {
     expect run_command("finish sketch --seed 7") == run_command("finish sketch --seed 7")
     expect run_command("finish sketch --seed 7") != run_command("finish sketch --seed 8")
     expect run_command("finish sketch") != run_command("finish sketch")
+  })
+}
+
+const marked_2_by_3 = "+---+---+---+\n| S ?   ?   |\n+ ? + ? + ? +\n|   ?   ? F |\n+---+---+---+\n"
+
+test "--at-least prints a maze whose route is long enough" with scenarios {
+  stdout = "+---+---+---+\n| S |       |\n+   +   +   +\n|       | F |\n+---+---+---+\n"
+  with_sketch(marked_2_by_3, () => {
+    expect run_command("finish sketch --at-least {each(5, 6)}") == CommandResult { stdout }
+    expect read_file("sketch") == marked_2_by_3
+  })
+}
+
+test "--at-least takes a whole number from 1 up, and needs a whole mark at each end"
+    with scenarios {
+  with_sketch(marked_2_by_3, () => {
+    for wrong in ["0", "-1", "2.5", "six", ""] {
+      expect run_command("finish sketch --at-least={wrong}")
+        is CommandResult { exit_code: 2, stdout: "", .. }
+    }
+
+    expect run_command("finish - --at-least 2", input: marked_2_by_3.replace(" F ", "Fox"))
+      == CommandResult { exit_code: 2, stderr: "mazes: one square must be marked S and one F\n" }
+  })
+}
+
+test "--at-least gives up after 10,000 tries, however large the number" with scenarios {
+  gave_up = "gave up after 10,000 tries, in which the longest route had 10 squares"
+  with_sketch(castle, () => {
+    expect_error(
+      "finish sketch --at-least {each("12", "18446744073709551617")} --seed 1",
+      1,
+      gave_up,
+    )
+  })
+}
+
+test "a route that's decided is only refused if it's too short" with scenarios {
+  with_sketch(corridor(" S ?   ? F "), () => {
+    expect run_command("finish sketch --at-least 3")
+      == CommandResult { stdout: corridor(" S       F ") }
+    expect_error(
+      "finish sketch --at-least 4",
+      1,
+      "the route is already decided, and has only 3 squares",
+    )
   })
 }
 
@@ -391,4 +448,45 @@ test "with a seed, every draw is the next from one generator" (seed: Int) with s
     expect run_command("finish sketch --seed={seed}")
       == CommandResult { stdout: paper.picture(Drawing { sketch: maze }) }
   })
+}
+
+// Its route is from corner to corner.
+fn marked_drawing(rows: Length, columns: Length) -> Drawing {
+  var drawn = blank_drawing(rows, columns)
+  drawn.marks[drawing.Position { down: 1, across: 1 }] = " S "
+  drawn.marks[drawing.Position { down: 2 * rows - 1, across: 2 * columns - 1 }] = " F "
+  drawn
+}
+
+fn first_long_picture(drawn: Drawing, least: Int, random_below: fn(Int) -> Int) -> Text {
+  loop {
+    maze = finishing.finish(drawn.sketch, random_below)
+    if model.route(maze, 0, maze.grid.square_count() - 1).size >= least {
+      return paper.picture(Drawing { ..drawn, sketch: maze })
+    }
+  }
+}
+
+test "with a seed, --at-least prints the first long maze that one generator gives" (seed: Int)
+    with scenarios {
+  drawn = marked_drawing(5, 5)
+  var rng = random.new(seed)
+  stdout = first_long_picture(drawn, 15, limit => rng.below(limit))
+  with_sketch(paper.picture(drawn), () => {
+    expect run_command("finish sketch --seed={seed} --at-least 15") == CommandResult { stdout }
+  })
+}
+
+test "without one, it's the first that the system's draws give" with Random = FakeRandom.new() {
+  drawn = marked_drawing(5, 5)
+  printed = finish(drawn, none, Integer.from_int(15))
+  calls = Random.below.calls
+  var asked = 0
+  expected = first_long_picture(drawn, 15, limit => {
+    expect calls[asked].args.n == limit
+    asked += 1
+    calls[asked - 1].result else panic("a draw always returns")
+  })
+
+  expect asked == calls.size and printed == expected
 }
