@@ -1,4 +1,6 @@
 // Deciding one gap at a time, or all those along a route.
+part proofs/choosing
+
 import ./grid { Grid }
 import ./perfect { completes, has_perfect_completion, is_perfect }
 import ./sketch { Gap, Sketch, State }
@@ -47,23 +49,26 @@ pub spec fn is_named(grid: Grid, gap: Gap, first: Str, second: Str) -> Bool {
     or (grid.is_name_of(first, gap.second) and grid.is_name_of(second, gap.first))
 }
 
-// It names two squares that share a side, or corners that each differ from the one before and share
-// its row or its column.
-spec fn Choice.is_on(self, sketch: Sketch) -> Bool {
-  grid = sketch.grid
+// It names two squares that share a side, or the corners of a route.
+pub spec fn Choice.is_on(self, sketch: Sketch) -> Bool {
   match self {
-    :gap(first, second, _) => any gap in sketch.gaps { is_named(grid, gap, first, second) }
-    :route(corners) => (every name in corners {
-      any square: Size { grid.is_name_of(name, square) }
-    })
-      and every i in 1..corners.size {
-        every from: Size, to: Size {
-          if grid.is_name_of(corners[i - 1], from) and grid.is_name_of(corners[i], to) {
-            from != to and grid.are_in_line(from, to)
-          }
+    :gap(first, second, _) => any gap in sketch.gaps { is_named(sketch.grid, gap, first, second) }
+    :route(corners) => are_corners_named(sketch.grid, corners)
+  }
+}
+
+// Each name is of a square, which differs from the one before and shares its row or its column.
+pub spec fn are_corners_named(grid: Grid, names: [Text]) -> Bool {
+  (every name in names {
+    any square: Size { grid.is_name_of(name, square) }
+  })
+    and every i in 1..names.size {
+      every from: Size, to: Size {
+        if grid.is_name_of(names[i - 1], from) and grid.is_name_of(names[i], to) {
+          from != to and grid.are_in_line(from, to)
         }
       }
-  }
+    }
 }
 
 // The gaps that were named are as they were chosen to be, and nothing else has changed.
@@ -147,9 +152,17 @@ fn find_gap(sketch: Sketch, first: Str, second: Str) -> Size {
 }
 
 fn find_corners(sketch: Sketch, names: [Text]) -> List<Size> {
+  claim if succeeds {
+    are_names_of(sketch.grid, names, result) and are_corners(sketch.grid, result)
+  }
+
+  claim succeeds == are_corners_named(sketch.grid, names)
+
   grid = sketch.grid
   var corners = List<Size>()
-  for name in names {
+  for done, name in names {
+    invariant are_names_of(grid, names[..done], corners) and are_corners(grid, corners)
+
     to = find_square(sketch, name)
     if corners.last() is some(from) and (from == to or not grid.are_in_line(from, to)) {
       fail NoSuchGap.not_a_run(grid.name(from), grid.name(to))
@@ -191,20 +204,84 @@ fn decide(sketch: Sketch, gap_index: Size, state: State) -> Sketch {
 }
 
 fn draw_route(sketch: Sketch, corners: [Size]) -> Sketch {
+  proved require are_corners(sketch.grid, corners)
+  claim never panics except ["deep recursion"]
+  claim if succeeds {
+    opens_route(sketch, result, corners) and has_perfect_completion(result)
+  }
+
+  claim if succeeds { misses_walls(sketch, corners) }
+  claim if fails reason {
+    match reason {
+      :crosses_wall(first, second) => any gap in sketch.gaps {
+        is_on_route(sketch.grid, gap, corners)
+          and gap.state == :wall
+          and is_named(sketch.grid, gap, first, second)
+      }
+      :leaves_no_maze(obstacle) => any next: Sketch {
+        opens_route(sketch, next, corners)
+          and obstacle.is_in(next)
+          and not has_perfect_completion(next)
+      }
+      else => false
+    }
+  }
+
   var next = copy sketch
   for i in 1..corners.size {
-    for index in sketch.gaps_along(corners[i - 1], corners[i]) {
-      gap = sketch.gaps[index]
-      if gap.state == :wall {
-        fail Refusal.crosses_wall(sketch.grid.name(gap.first), sketch.grid.name(gap.second))
-      }
+    invariant opens_route(sketch, next, corners.first_items(i))
+      and misses_walls(sketch, corners.first_items(i))
 
-      next.set(index, :open)
-    }
+    open_run(edit next, corners[i - 1], corners[i])
   }
 
   _ = tree.fit(next) catch obstacle { fail Refusal.leaves_no_maze(obstacle) }
   next
+}
+
+fn open_run(edit sketch: Sketch, from: Size, to: Size) {
+  proved require sketch.grid.has_square(from)
+    and sketch.grid.has_square(to)
+    and sketch.grid.are_in_line(from, to)
+  claim never panics except ["deep recursion"]
+  claim if succeeds {
+    sketch.grid == (old sketch).grid
+      and sketch.gaps.size == (old sketch).gaps.size
+      and every i, gap in (old sketch).gaps {
+        if gap.is_on_run(sketch.grid, from, to) {
+          gap.state != :wall and sketch.gaps[i] == Gap { ..gap, state: :open }
+        } else {
+          sketch.gaps[i] == gap
+        }
+      }
+  }
+
+  claim if fails reason {
+    reason is :crosses_wall(first, second) and any gap in (old sketch).gaps {
+      gap.is_on_run((old sketch).grid, from, to)
+        and gap.state == :wall
+        and is_named((old sketch).grid, gap, first, second)
+    }
+  }
+
+  along = sketch.gaps_along(from, to)
+  for done, index in along {
+    invariant sketch.grid == (old sketch).grid and sketch.gaps.size == (old sketch).gaps.size
+    invariant every i, gap in (old sketch).gaps {
+      if along[..done].has(i) {
+        gap.state != :wall and sketch.gaps[i] == Gap { ..gap, state: :open }
+      } else {
+        sketch.gaps[i] == gap
+      }
+    }
+
+    gap = sketch.gaps[index]
+    if gap.state == :wall {
+      fail Refusal.crosses_wall(sketch.grid.name(gap.first), sketch.grid.name(gap.second))
+    }
+
+    sketch.set(index, :open)
+  }
 }
 
 pub fn NoSuchGap.describe(self) -> Text {

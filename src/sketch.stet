@@ -16,6 +16,8 @@ pub spec fn Gap.touches(self, square: Int) -> Bool { @first == square or @second
 
 // The straight run from one square to the other passes both sides of the gap.
 pub spec fn Gap.is_on_run(self, grid: Grid, from: Int, to: Int) -> Bool {
+  opaque
+
   grid.is_between(@first, from, to) and grid.is_between(@second, from, to)
 }
 
@@ -111,12 +113,35 @@ pub fn Sketch.gaps_around(self, square: Size) -> List<Size> {
 
 // The indexes of the gaps on a straight run, in the order that it meets them.
 pub fn Sketch.gaps_along(self, from: Size, to: Size) -> List<Size> {
+  proved require @grid.has_square(from) and @grid.has_square(to) and @grid.are_in_line(from, to)
+  claim never panics
+  claim every index in result {
+    @gaps.get(index) is some(gap) and gap.is_on_run(@grid, from, to)
+  }
+
+  claim every index, gap in @gaps {
+    if gap.is_on_run(@grid, from, to) { result.has(index) }
+  }
+
   (first, last) = (min(from, to), max(from, to))
   (row, column) = (first / @grid.columns, first % @grid.columns)
   along: List<Size> = if last / @grid.columns == row {
     List.filled_by(last % @grid.columns - column, step => @gap_right_of(row, column + step))
   } else {
     List.filled_by(last / @grid.columns - row, step => @gap_below(row + step, column))
+  }
+
+  prove every index, gap in @gaps {
+    if gap.is_on_run(@grid, from, to) { along.has(index) }
+  } by {
+    gap_is_in_run(@grid, gap, first, last)
+    prove along.get(
+      if last / @grid.columns == row {
+        gap.first % @grid.columns - column
+      } else {
+        gap.first / @grid.columns - row
+      }
+    ) == index
   }
 
   if from <= to { along } else { along.reversed() }

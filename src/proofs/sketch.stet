@@ -39,3 +39,21 @@ proof fn none_is_missing(grid: Grid, gaps: [Gap]) {
     }
   }
 }
+
+proof fn gap_is_in_run(grid: Grid, gap: Gap, first: Size, last: Size) {
+  require grid.are_neighbors(gap.first, gap.second), first <= last, grid.are_in_line(first, last)
+  require gap.is_on_run(grid, first, last)
+
+  spec row = gap.first / grid.columns
+  spec column = gap.first % grid.columns
+  spec right = row * (2 * grid.columns - 1) + column
+  claim if first / grid.columns == last / grid.columns {
+    row == first / grid.columns
+      and first % grid.columns <= column < last % grid.columns
+      and gap_index_between(grid, gap.first, gap.second) == right
+  } else {
+    column == first % grid.columns
+      and first / grid.columns <= row < last / grid.columns
+      and gap_index_between(grid, gap.first, gap.second) == right + grid.columns - 1
+  }
+}
