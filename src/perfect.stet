@@ -53,6 +53,14 @@ pub spec fn has_perfect_completion(sketch: Sketch) -> Bool {
   }
 }
 
+pub spec fn is_route_in_some_maze(sketch: Sketch, squares: [Int], from: Int, to: Int) -> Bool {
+  any maze: Sketch {
+    completes(maze.gaps, sketch.gaps)
+      and is_perfect(maze.gaps, sketch.grid.rows * sketch.grid.columns)
+      and is_route(maze.gaps, squares, from, to)
+  }
+}
+
 pub spec fn is_route_in_every_maze(sketch: Sketch, squares: [Int], from: Int, to: Int) -> Bool {
   every maze: Sketch {
     if completes(maze.gaps, sketch.gaps)

@@ -4,7 +4,7 @@ part proofs/tree, proofs/obstacles
 import ./grid { Grid }
 import ./perfect {
   Route, completes, has_exactly_one_route, has_opening, has_perfect_completion, is_cut_off,
-  is_perfect, is_ring, is_route,
+  is_perfect, is_ring, is_route, is_route_in_some_maze,
 }
 import ./sketch { Gap, Sketch }
 
@@ -64,18 +64,19 @@ pub fn fit(sketch: Sketch) -> Sketch {
 // Returns the route between two squares in one of the mazes that fit, or fails with an Obstacle.
 pub fn route(sketch: Sketch, from: Size, to: Size) -> List<Size> {
   require from < sketch.grid.square_count(), to < sketch.grid.square_count()
+  claim if succeeds { is_route_in_some_maze(sketch, result, from, to) }
   claim if succeeds {
-    any maze: Sketch {
-      completes(maze.gaps, sketch.gaps)
-        and is_perfect(maze.gaps, sketch.grid.rows * sketch.grid.columns)
-        and is_route(maze.gaps, result, from, to)
-    }
+    every square in result { sketch.grid.has_square(square) }
   }
 
   claim fails == not has_perfect_completion(sketch)
   claim if fails obstacle { obstacle.is_in(sketch) }
 
-  span(sketch).route(from, to)
+  tree = span(sketch)
+  spec maze = sketch.completed(gap => tree.has_link(gap.first, gap.second))
+  proof tree_is_perfect(tree, maze.gaps)
+  proof climb_is_route(tree, maze.gaps, from, to)
+  tree.route(from, to)
 }
 
 // Returns a tree that reaches every square and uses every opening, or fails with an Obstacle.
