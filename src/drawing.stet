@@ -30,6 +30,9 @@ fn position_of(grid: Grid, square: Size) -> Position {
 
 // The square's whole mark is this letter, in either case and anywhere in the square.
 pub fn Drawing.is_marked(self, square: Size, letter: Str) -> Bool {
+  proved require @sketch.grid.has_square(square)
+  claim never panics
+
   @marks.get(position_of(@sketch.grid, square)) is some(mark)
     and mark.trim().equals_no_case_ascii(letter)
 }

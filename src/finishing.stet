@@ -1,10 +1,13 @@
 // Picks one of the mazes that fit a sketch, each as likely as any other.
 import big { Integer }
-import ./perfect { completes, has_perfect_completion, is_perfect }
+import ./perfect {
+  Route, completes, has_exactly_one_route, has_perfect_completion, is_at_least_apart, is_perfect,
+  is_route, is_route_in_every_maze, is_route_in_some_maze,
+}
 import ./rooms { Link, Rooms }
 import ./sketch { Sketch }
 import ./solving { Ends }
-import ./tree
+import ./tree { Obstacle }
 
 // Why no maze with a long enough route was picked. After giving up, there may still be one.
 pub type TooShort = decided(length: Size) | gave_up(longest: Size)
@@ -44,19 +47,61 @@ pub fn finish_at_least(
   least: Integer,
   random_below: fn(Int) -> Int,
 ) -> Sketch {
+  claim if succeeds {
+    result.grid == sketch.grid
+      and completes(result.gaps, sketch.gaps)
+      and is_perfect(result.gaps, sketch.grid.rows * sketch.grid.columns)
+  }
+
+  // The route is never too short.
+  claim if succeeds {
+    is_at_least_apart(result.gaps, ends.start, ends.end, least.value())
+  }
+
+  // A refusal's reason is true, and it only gives up once all of its tries have been made.
+  claim (fails Obstacle) == not has_perfect_completion(sketch)
+  claim if fails Obstacle(obstacle) { obstacle.is_in(sketch) }
+  claim if fails TooShort.decided(length) {
+    length < least.value() and any route: Route {
+      route.squares.size == length
+        and is_route_in_every_maze(sketch, route.squares, ends.start, ends.end)
+    }
+  }
+
+  claim if fails TooShort.gave_up(longest) {
+    longest < least.value() and finish.calls.size == 10_000
+  }
+
   if solving.decided_route(sketch, ends) is some(route) and is_short(route.size, least) {
+    prove is_route_in_every_maze(sketch, Route { squares: route }.squares, ends.start, ends.end)
     fail TooShort.decided(route.size)
   }
 
   var longest: Size = 0
-  for _ in 0..most_tries {
+  for tries in 0..most_tries {
+    invariant finish.calls.size == tries and (tries == 0 or longest < least.value())
+    invariant tries > 0 or longest == 0
+
     maze = finish(sketch, random_below)
-    length = tree.route(maze, ends.start, ends.end).size
+    length = route_length(maze, ends)
     if not is_short(length, least) { return maze }
     longest = max(longest, length)
   }
 
   fail TooShort.gave_up(longest)
+}
+
+fn route_length(maze: Sketch, ends: Ends) -> Size {
+  proved require completes(maze.gaps, maze.gaps)
+    and is_perfect(maze.gaps, maze.grid.rows * maze.grid.columns)
+  claim succeeds and every other: Route {
+    if is_route(maze.gaps, other.squares, ends.start, ends.end) { other.squares.size == result }
+  }
+
+  route = tree.route(maze, ends.start, ends.end)
+  prove is_route(maze.gaps, Route { squares: route }.squares, ends.start, ends.end)
+  prove has_exactly_one_route(maze.gaps, ends.start, ends.end)
+  route.size
 }
 
 fn is_short(length: Size, least: Integer) -> Bool { Integer.from_int(length).compare(least) < 0 }

@@ -9,7 +9,10 @@ import ./counting
 import ./drawing { Drawing, SyntaxError }
 import ./finishing { TooShort }
 import ./grid { Grid, Length }
-import ./perfect { completes, has_perfect_completion, is_perfect }
+import ./perfect {
+  completes, has_perfect_completion, is_at_least_apart, is_decided, is_perfect,
+  is_route_in_every_maze,
+}
 import ./report
 import ./sketch { Sketch, State }
 import ./solving { Ends, UnclearEnds }
@@ -138,12 +141,36 @@ fn choose(path: Path, choice: Choice) -> Text {
 }
 
 fn solve(paper: Drawing) -> Text {
+  // What's printed is the key for the route from S to F in every maze that fits.
+  claim if succeeds {
+    any report.answer_key(drawn, route) returned text {
+      result == text and identical(drawn, paper) and every ends: Ends {
+        if ends.are_marked_on(paper) {
+          is_route_in_every_maze(paper.sketch, route, ends.start, ends.end)
+        }
+      }
+    }
+  }
+
+  // It's refused for the first of these that's missing: the ends, a maze, and a decided route.
+  claim (fails UnclearEnds) == not any ends: Ends { ends.are_marked_on(paper) }
+  claim if fails Obstacle(obstacle) { obstacle.is_in(paper.sketch) }
+  claim every ends: Ends {
+    if ends.are_marked_on(paper) {
+      (fails Obstacle) == not has_perfect_completion(paper.sketch)
+        and succeeds
+          == (has_perfect_completion(paper.sketch)
+            and is_decided(paper.sketch, ends.start, ends.end))
+    }
+  }
+
   route = solving.decided_route(paper.sketch, Ends.of_drawing(paper)) else fail UndecidedRoute {}
   report.answer_key(paper, route)
 }
 
 fn finish(paper: Drawing, seed: Int?, at_least: Integer? = none) -> Text {
-  // What's printed is a perfect maze that keeps all that was drawn, even the doors and marks.
+  // What's printed is a perfect maze that keeps all that was drawn, even the doors and marks. Its
+  // route from S to F is as long as was asked for.
   claim if succeeds {
     any Drawing.text(drawn) returned text {
       result == text
@@ -151,12 +178,25 @@ fn finish(paper: Drawing, seed: Int?, at_least: Integer? = none) -> Text {
         and completes(drawn.sketch.gaps, paper.sketch.gaps)
         and is_perfect(drawn.sketch.gaps, paper.sketch.grid.rows * paper.sketch.grid.columns)
         and drawn.keeps_doors_and_marks_of(paper)
+        and if at_least is some(least) {
+          any ends: Ends {
+            ends.are_marked_on(paper)
+              and is_at_least_apart(drawn.sketch.gaps, ends.start, ends.end, least.value())
+          }
+        }
     }
   }
 
   // Unless a length is asked for, it's only refused if no perfect maze fits. That reason is true.
   claim if at_least is none { fails == not has_perfect_completion(paper.sketch) }
   claim if fails Obstacle(obstacle) { obstacle.is_in(paper.sketch) }
+
+  // With a length and the two ends, it's `finish_at_least` alone that finds a maze or refuses.
+  claim every ends: Ends {
+    if at_least is some(least) and ends.are_marked_on(paper) {
+      succeeds == (finishing.finish_at_least(paper.sketch, ends, least) returned _)
+    }
+  }
 
   // With a seed, nothing else is left to chance. Without one, no seed is made up.
   claim if seed is not none { Random.below never called }

@@ -36,6 +36,13 @@ pub spec fn is_perfect(gaps: [Gap], square_count: Int) -> Bool {
   }
 }
 
+// No route between the two squares has fewer squares than this, counting both ends.
+pub spec fn is_at_least_apart(gaps: [Gap], from: Int, to: Int, least: Int) -> Bool {
+  every route: Route {
+    if is_route(gaps, route.squares, from, to) { route.squares.size >= least }
+  }
+}
+
 // The maze decides each of the sketch's gaps, and keeps its walls and openings.
 pub spec fn completes(maze: [Gap], sketch: [Gap]) -> Bool {
   maze.size == sketch.size and every i in 0..sketch.size {
