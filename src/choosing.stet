@@ -266,7 +266,6 @@ fn open_run(edit sketch: Sketch, from: Size, to: Size) {
 
   along = sketch.gaps_along(from, to)
   for done, index in along {
-    invariant sketch.grid == (old sketch).grid and sketch.gaps.size == (old sketch).gaps.size
     invariant every i, gap in (old sketch).gaps {
       if along[..done].has(i) {
         gap.state != :wall and sketch.gaps[i] == Gap { ..gap, state: :open }

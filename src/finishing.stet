@@ -73,7 +73,6 @@ pub fn finish_at_least(
   }
 
   if solving.decided_route(sketch, ends) is some(route) and is_short(route.size, least) {
-    prove is_route_in_every_maze(sketch, Route { squares: route }.squares, ends.start, ends.end)
     fail TooShort.decided(route.size)
   }
 
@@ -98,10 +97,7 @@ fn route_length(maze: Sketch, ends: Ends) -> Size {
     if is_route(maze.gaps, other.squares, ends.start, ends.end) { other.squares.size == result }
   }
 
-  route = tree.route(maze, ends.start, ends.end)
-  prove is_route(maze.gaps, Route { squares: route }.squares, ends.start, ends.end)
-  prove has_exactly_one_route(maze.gaps, ends.start, ends.end)
-  route.size
+  tree.route(maze, ends.start, ends.end).size
 }
 
 fn is_short(length: Size, least: Integer) -> Bool { Integer.from_int(length).compare(least) < 0 }

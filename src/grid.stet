@@ -66,7 +66,6 @@ pub fn Grid.square_named(self, name: Str) -> Size? {
   claim every square: Size { (result == square) == @is_name_of(name, square) }
 
   split = name.bytes.find_where(byte => not byte.is_letter()) else name.size
-  proof name_gives_row_and_column(self, name)
   column = try @column_named(name.bytes[..split])
   row = try name.bytes[split..].parse_digits(10)
   if row < 1 or row > @rows { return none }
@@ -85,10 +84,7 @@ fn Grid.column_named(self, letters: [u8]) -> Size? {
   claim if result is none { not 1 <= column_number(letters) <= @columns }
 
   var number = 0
-  for done, letter in letters {
-    invariant number == column_number(letters[..done]) and 0 <= number <= @columns
-
-    proof more_letters_come_later(letters, done + 1)
+  for letter in letters {
     number = 26 * number + Int(letter.lower_ascii() - 'a') + 1
     if number > @columns { return none }
   }

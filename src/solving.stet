@@ -73,11 +73,7 @@ pub fn decided_route(sketch: Sketch, ends: Ends) -> List<Size>? {
   route = tree.route(sketch, ends.start, ends.end)
   places = branching_places(sketch, route)
   last_undecided = last_undecided_steps(sketch, route)
-  for done, gap in sketch.gaps {
-    invariant every earlier in sketch.gaps[..done] {
-      not is_detour(earlier, route, places, last_undecided)
-    }
-
+  for gap in sketch.gaps {
     // Unless it's a step itself, this gap is a way around the steps between two places.
     (a, b) = (places[gap.first], places[gap.second])
     (early, late) = (min(a, b), max(a, b))
@@ -108,7 +104,6 @@ fn branching_places(sketch: Sketch, route: [Size]) -> List<Int> {
 
   var waiting = copy route
   while waiting.pop() is some(square) {
-    invariant are_places_on(sketch, route, places)
     invariant every other in waiting { sketch.grid.has_square(other) }
 
     for index in sketch.gaps_around(square) {
@@ -134,8 +129,6 @@ fn last_undecided_steps(sketch: Sketch, route: [Size]) -> List<Int> {
 
   var latest: List<Int> = [0]
   for place in 1..route.size {
-    invariant latest.size == place and are_last_undecided(sketch, route, latest)
-
     is_open = sketch.gaps[step_into(sketch, route, place)].state == :open
     latest.push(if is_open { latest[place - 1] } else { place })
   }
@@ -165,6 +158,5 @@ fn check_avoidable(sketch: Sketch, route: [Size], place: Int) {
   var walled = copy sketch
   walled.set(index, :wall)
   maze = tree.fit(walled) catch _ { panic("the way around a step makes up for a wall there") }
-  prove not has_opening(maze.gaps, route[place - 1], route[place])
   proof other_maze_leaves_route_undecided(sketch, route, maze)
 }

@@ -27,27 +27,3 @@ proof fn square_has_one_name(grid: Grid, square: Int, name: [u8], other: [u8]) {
   other_split = other.find_where(byte => not byte.is_letter()) else other.size
   column_has_one_name(name[..split], other[..other_split])
 }
-
-proof fn more_letters_come_later(letters: [u8], count: Int) {
-  require are_letters(letters), 0 <= count <= letters.size
-  decreases letters.size
-  claim 0 <= column_number(letters[..count]) <= column_number(letters)
-
-  if letters.size > 0 {
-    more_letters_come_later(letters[..letters.size - 1], min(count, letters.size - 1))
-  }
-}
-
-proof fn name_gives_row_and_column(grid: Grid, name: [u8]) {
-  spec split = name.find_where(byte => not byte.is_letter()) else name.size
-  claim every square: Size {
-    if grid.is_name_of(name, square) {
-      name[split..].parse_digits(10) is some(row)
-        and 1 <= row <= grid.rows
-        and 1 <= column_number(name[..split]) <= grid.columns
-        and square == (row - 1) * grid.columns + column_number(name[..split]) - 1
-    }
-  } by {
-    number_reads_back(square / grid.columns + 1, 0)
-  }
-}

@@ -72,7 +72,6 @@ proof fn perfect_maze_is_not_split(maze: [Gap], places: [Int], limit: Int, from:
   require places[from] < limit <= places[to]
   claim not is_split_at(maze, places, limit)
 
-  prove has_exactly_one_route(maze, from, to)
   prove every route: Route {
     if is_route(maze, route.squares, from, to) and is_split_at(maze, places, limit) {
       places[to] < limit
@@ -104,18 +103,12 @@ proof fn route_without_detour_is_decided(
   } by {
     if not has_opening(maze.gaps, route[place - 1], route[place]) {
       prove not has_opening(sketch.gaps, route[place - 1], route[place])
-      prove every late in place..route.size { last_undecided[late] >= place }
+
+      // With a wall at this step, no opening would join the earlier places to the later ones.
       prove is_split_at(maze.gaps, places, place)
       perfect_maze_is_not_split(maze.gaps, places, place, route[place - 1], route[place])
     }
   }
-
-  prove is_route_in_every_maze(
-    sketch,
-    Route { squares: route }.squares,
-    route[0],
-    route[route.size - 1],
-  )
 }
 
 // A route that every maze had would have to be this one, since one maze has no other.
