@@ -304,6 +304,23 @@ test "only a seed repeats a maze" with scenarios {
   })
 }
 
+// This was printed before there was an --at-least.
+test "a seed goes on giving the same maze" with scenarios {
+  stdout = """
+    +---+---+---+---+---+
+    |               |   |
+    +---+---+   +   +   +
+    |           |       |
+    +---+   +   +---+---+
+    |       |           |
+    +---+---+---+---+---+
+
+    """
+  with_sketch(blank(3, 5), () => {
+    expect run_command("finish sketch --seed 2027") == CommandResult { stdout }
+  })
+}
+
 const marked_2_by_3 = "+---+---+---+\n| S ?   ?   |\n+ ? + ? + ? +\n|   ?   ? F |\n+---+---+---+\n"
 
 test "--at-least prints a maze whose route is long enough" with scenarios {
