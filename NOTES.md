@@ -6,7 +6,7 @@ None.
 ## Rules that always hold
 1. A finished maze keeps every wall and opening that we drew, and our doors and marks.
 2. A finished maze has exactly one route between any two squares.
-3. A choice that leaves no maze is refused with a reason that's true, and our sketch stays as it was. Any other choice for an undecided gap is accepted, and changes only the gap between the two squares that we named.
+3. A choice that leaves no maze is refused with a reason that's true, and our sketch stays as it was. Any other choice for undecided gaps is accepted, and changes only the gaps that we named.
 4. The count is exactly the number of perfect mazes that fit our sketch, however large it is.
 5. Each gap's open and closed counts add up to the total.
 6. Without `--at-least`, every maze that fits is as likely to be picked as any other.
@@ -36,5 +36,5 @@ None.
 - The start is the square whose whole mark is S, and the end the one whose whole mark is F, in either case and anywhere in the square. `solve` and `--at-least` exit with 2 unless there's exactly one of each, and only then ask whether a maze fits.
 - The route is decided when every maze that fits has the same one, even if it uses undecided gaps. Otherwise `solve` exits with 1.
 - The answer key keeps every mark, even one on the route, or a `*` that's off it.
-- `--at-least` takes a whole number from 1 up, or exits with 2. It gives up with 1 after 10,000 mazes that fall short, giving the longest route that it saw, and never says that no such maze exists. If the route is decided and too short, it refuses at once with 1, giving its length.
+- `--at-least` takes a whole number from 1 up, even one that's more than the sketch's squares, or exits with 2. It gives up with 1 after 10,000 mazes that fall short, giving the longest route that it saw, and never says that no such maze exists. If the route is decided and too short, it refuses at once with 1, giving its length.
 - The same seed, sketch and `--at-least` give the same maze.

@@ -3,8 +3,8 @@ part proofs/solving
 
 import ./drawing { Drawing }
 import ./perfect {
-  Route, completes, has_exactly_one_route, has_opening, has_perfect_completion, is_cut_off,
-  is_decided, is_perfect, is_ring, is_route, is_route_in_every_maze, is_route_in_some_maze,
+  Route, completes, has_exactly_one_route, has_opening, has_perfect_completion, is_decided,
+  is_perfect, is_route, is_route_in_every_maze, is_route_in_some_maze,
 }
 import ./sketch { Gap, Sketch }
 import ./tree
