@@ -195,6 +195,12 @@ fn finish(paper: Drawing, seed: Int?, at_least: Integer? = none) -> Text {
   claim every ends: Ends {
     if at_least is some(least) and ends.are_marked_on(paper) {
       succeeds == (finishing.finish_at_least(paper.sketch, ends, least) returned _)
+        and (fails Obstacle) == not has_perfect_completion(paper.sketch)
+        and if fails TooShort(reason) {
+          any finishing.finish_at_least(sketch, tried, asked) failed TooShort(given) {
+            sketch == paper.sketch and tried == ends and asked == least and reason == given
+          }
+        }
     }
   }
 
