@@ -72,6 +72,28 @@ pub fn gaps_crossed(sketch: Sketch, corners: [Int]) -> List<Int> {
   crossed
 }
 
+// Draws each undecided gap the way that at least this percent of the sketch's mazes have it.
+pub fn settled(sketch: Sketch, mazes: [Sketch], percent: Int) -> Sketch {
+  var next = copy sketch
+  for index, gap in sketch.gaps {
+    for state in [State.open, State.wall] {
+      count = mazes.count(maze => maze.gaps[index].state == state)
+      if gap.state == :undecided and 100 * count >= percent * mazes.size { next.set(index, state) }
+    }
+  }
+
+  next
+}
+
+// The maze has all of the sketch's walls and openings.
+pub fn fits(maze: Sketch, sketch: Sketch) -> Bool {
+  for index, gap in sketch.gaps {
+    if gap.state != :undecided and maze.gaps[index] != gap { return false }
+  }
+
+  true
+}
+
 pub fn changed(take sketch: Sketch, index: Int, state: State) -> Sketch {
   sketch.set(index, state)
   sketch
