@@ -14,6 +14,7 @@ import ./perfect {
   is_route_in_every_maze,
 }
 import ./report
+import ./settling { Percent }
 import ./sketch { Sketch, State }
 import ./solving { Ends, UnclearEnds }
 import ./tree { Obstacle }
@@ -29,6 +30,8 @@ type Command =
   | erase(file: cli.File, square: Text, neighbor: Text)  // make a gap undecided again
   // open a route through its corners, as in A1 A3 B3
   | route(file: cli.File, square: Text, squares: Squares)
+  // draw each gap that's at least PERCENT likely to be open, or to be a wall
+  | settle(file: cli.File, percent: Percent)
   | solve(file: cli.FileOrDash)  // print the answer key: the route from S to F
   // print a random maze, with a long route if --at-least N
   | finish(file: cli.FileOrDash, FinishOptions)
@@ -50,14 +53,20 @@ FinishOptions is cli.Cli { at_least as "--at-least N" }
 
 Command is cli.Cli
 
+// What a command does to the sketch in a file.
+type Change = choice(Choice) | settle(Percent)
+
+// The sketch that a file held before a change, and all that it holds now.
+data Saved { before: Sketch, paper: Drawing }
+
 type TooManySquares {}
 type UndecidedRoute {}
 
 const exit_refused: u8 = 1
 const exit_bad_input: u8 = 2
 
-// Only a choice changes a file.
-claim never uses files except [files.read, save_choice]
+// Only a choice or settling changes a file.
+claim never uses files except [files.read, save_change]
 
 fn load(path: Path?) -> Drawing { drawing.parse(io.reader_or_stdin(path).read_all()) }
 
@@ -90,22 +99,26 @@ fn odds(paper: Drawing, options: OddsOptions) -> Text {
   if options.counts { "{chart}\n{report.counts_table(paper.sketch, found)}" } else { chart }
 }
 
-// Makes a choice in the sketch's file, and returns what the file then holds.
-fn save_choice(path: Path, choice: Choice) -> Drawing {
+fn save_change(path: Path, change: Change) -> Saved {
   claim never uses files except [io.update]
 
-  var saved: Drawing? = none
+  var saved: Saved? = none
   io.update(path, contents => {
-    // What's saved is the drawing that was read, with nothing changed but the gaps that were named.
-    // Unless one is erased, some perfect maze still fits, and nothing that was drawn is lost.
+    // What's saved is the drawing that was read, with nothing changed but the gaps that were named
+    // or settled. Unless one is erased, some perfect maze still fits, and nothing drawn is lost.
     claim if succeeds {
       any drawing.parse(text) returned before {
         any Drawing.text(after) returned written {
           contents == text
             and result == written.bytes
-            and choice.turns(before.sketch, after.sketch)
+            and match change {
+              :choice(choice) => choice.turns(before.sketch, after.sketch)
+              :settle(percent) => any settling.settle(sketch, asked) returned settled {
+                sketch == before.sketch and asked == percent and after.sketch == settled
+              }
+            }
             and after.keeps_doors_and_marks_of(before)
-            and if choice.state() != :undecided {
+            and if change is not :choice(:gap(_, _, :undecided)) {
               has_perfect_completion(after.sketch) and every i, gap in before.sketch.gaps {
                 gap.state == :undecided or after.sketch.gaps[i] == gap
               }
@@ -114,19 +127,26 @@ fn save_choice(path: Path, choice: Choice) -> Drawing {
       }
     }
 
-    // Once the drawing has been read, it's `apply` alone that accepts the choice or refuses it.
-    claim after drawing.parse(_) returned before {
-      succeeds == (choosing.apply(before.sketch, choice) returned _)
-        and if fails Refusal(reason) {
-          any choosing.apply(sketch, tried) failed Refusal(given) {
-            sketch == before.sketch and tried == choice and reason == given
+    // Once the drawing has been read, it's `apply` alone that accepts a choice or refuses it.
+    claim if change is :choice(choice) {
+      after drawing.parse(_) returned before {
+        succeeds == (choosing.apply(before.sketch, choice) returned _)
+          and if fails Refusal(reason) {
+            any choosing.apply(sketch, tried) failed Refusal(given) {
+              sketch == before.sketch and tried == choice and reason == given
+            }
           }
-        }
+      }
     }
 
     var paper = drawing.parse(contents else fail io.error(path, :missing))
-    paper.sketch = choosing.apply(paper.sketch, choice)
-    saved = paper
+    next = match change {
+      :choice(choice) => choosing.apply(paper.sketch, choice)
+      :settle(percent) => settling.settle(paper.sketch, percent)
+    }
+
+    before = replace(edit paper.sketch, next)
+    saved = Saved { before, paper }
     paper.text().into_bytes()
   })
 
@@ -134,10 +154,16 @@ fn save_choice(path: Path, choice: Choice) -> Drawing {
 }
 
 fn choose(path: Path, choice: Choice) -> Text {
-  paper = save_choice(path, choice)
+  Saved { paper, .. } = take save_change(path, :choice(choice))
 
   // An erasure has succeeded even if there's still no maze to give odds for.
   odds(paper, OddsOptions { counts: false }) catch obstacle { report.no_mazes(obstacle) }
+}
+
+fn settle(path: Path, percent: Percent) -> Text {
+  Saved { before, paper } = save_change(path, :settle(percent))
+  chart = odds(paper, OddsOptions { counts: false })
+  "{report.drawn_line(before, paper.sketch)}\n{chart}"
 }
 
 fn solve(paper: Drawing) -> Text {
@@ -230,13 +256,14 @@ fn draw(edit seeded: random.Rng?, limit: Int) -> Int {
 
 // Returns what to print.
 fn run(command: Command) -> Text {
-  // Only these four commands save anything, and they save the choice that was typed.
-  claim before save_choice(_, choice) {
+  // Only these five commands save anything, and they save the change that was typed.
+  claim before save_change(_, change) {
     match command {
-      :wall(_, first, second) => choice == :gap(first, second, :wall)
-      :open(_, first, second) => choice == :gap(first, second, :open)
-      :erase(_, first, second) => choice == :gap(first, second, :undecided)
-      :route(_, first, rest) => choice is :route(corners) and corners == [first] + rest
+      :wall(_, first, second) => change == :choice(:gap(first, second, :wall))
+      :open(_, first, second) => change == :choice(:gap(first, second, :open))
+      :erase(_, first, second) => change == :choice(:gap(first, second, :undecided))
+      :route(_, first, rest) => change is :choice(:route(corners)) and corners == [first] + rest
+      :settle(_, percent) => change == :settle(percent)
       else => false
     }
   }
@@ -249,6 +276,7 @@ fn run(command: Command) -> Text {
     :open(file, square, neighbor) => choose(file.path(), :gap(square, neighbor, :open))
     :erase(file, square, neighbor) => choose(file.path(), :gap(square, neighbor, :undecided))
     :route(file, square, squares) => choose(file.path(), :route([square] + squares))
+    :settle(file, percent) => settle(file.path(), percent)
     :solve(file) => solve(load(file.path()))
     :finish(file, options) => finish(load(file.path()), options.seed, options.at_least)
   }

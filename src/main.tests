@@ -32,10 +32,10 @@ test "blank prints a sketch to start from" with scenarios {
   })
 }
 
-test "the help shows route, solve and --at-least" with scenarios {
+test "the help shows route, settle, solve and --at-least" with scenarios {
   with_sketch("", () => {
     help = run_command("--help").stdout
-    expect ["route FILE SQUARE SQUARE", "solve FILE", "--at-least N"].all(
+    expect ["route FILE SQUARE SQUARE", "settle FILE PERCENT", "solve FILE", "--at-least N"].all(
       part => help.contains(part)
     )
   })
@@ -196,6 +196,157 @@ test "a route that can't be drawn says why, and none of it is saved" with scenar
     }
 
     expect read_file("sketch") == castle
+  })
+}
+
+test "settle draws the gaps that were likely beforehand, and saves them" with scenarios {
+  stdout = """
+    Drew 4 openings and 0 walls.
+
+         A     B     C     D
+      +     +-----+-----+-----+
+    1 |  S       69%          |
+      + 69% +-----+ 39% +     +
+    2 |    53%   55%    |     |
+      + 63% +     + 39% +     +
+    3 |    63%   49%       F
+      +-----+-----+-----+-----+
+
+    An undecided gap shows its chance of being open, or yes or no if that's certain.
+    49 perfect mazes fit this sketch.
+
+    """
+  with_sketch(castle, () => {
+    expect run_command("settle sketch 80") == CommandResult { stdout }
+    expect run_command("count sketch")
+      == CommandResult { stdout: "49 perfect mazes fit this sketch.\n" }
+  })
+}
+
+test "a chance that's only rounded up to the percent falls short" with scenarios {
+  stdout = """
+    Drew 0 openings and 0 walls.
+
+         A     B     C     D
+      +     +-----+-----+-----+
+    1 |  S       75%   81%    |
+      + 75% +-----+ 68% + 81% +
+    2 |    56%   56%    |     |
+      + 64% +     + 58% + 81% +
+    3 |    64%   60%   81% F
+      +-----+-----+-----+-----+
+
+    An undecided gap shows its chance of being open, or yes or no if that's certain.
+    205 perfect mazes fit this sketch.
+
+    """
+  with_sketch(castle, () => {
+    expect run_command("settle sketch 81") == CommandResult { stdout }
+    expect read_file("sketch") == castle
+  })
+}
+
+test "settle draws walls as well as openings" with scenarios {
+  text = """
+    +---+---+---+
+    |       ?   |
+    +   + ? + ? +
+    |   ?       |
+    + ? + ? + ? +
+    |   |       |
+    +---+---+---+
+
+    """
+  stdout = """
+    Drew 3 openings and 2 walls.
+
+         A     B     C
+      +-----+-----+-----+
+    1 |                 |
+      +     +-----+     +
+    2 |     |           |
+      +     + 50% + 50% +
+    3 |     |           |
+      +-----+-----+-----+
+
+    An undecided gap shows its chance of being open, or yes or no if that's certain.
+    2 perfect mazes fit this sketch.
+
+    """
+  with_sketch(text, () => {
+    expect run_command("settle sketch 60") == CommandResult { stdout }
+  })
+}
+
+test "at 100, it draws just the gaps that show yes or no" with scenarios {
+  text = """
+    +---+---+---+---+
+    |   ?       ?   |
+    + ? +   + ? +   +
+    |           ?   |
+    +---+   +---+ ? +
+    |   ?       ?   |
+    +---+---+---+---+
+
+    """
+  stdout = """
+    Drew 1 opening and 1 wall.
+
+         A     B     C     D
+      +-----+-----+-----+-----+
+    1 |    50%         40%    |
+      + 50% +     +-----+     +
+    2 |                40%    |
+      +-----+     +-----+ 60% +
+    3 |                60%    |
+      +-----+-----+-----+-----+
+
+    An undecided gap shows its chance of being open, or yes or no if that's certain.
+    10 perfect mazes fit this sketch.
+
+    """
+  with_sketch(text, () => {
+    expect run_command("settle sketch 100") == CommandResult { stdout }
+  })
+}
+
+test "settle takes a whole number from 51 to 100" with scenarios {
+  with_sketch(castle, () => {
+    for wrong in ["50", "101", "0", "-80", "80%", "80.5", "most", "18446744073709551696", ""] {
+      expect run_command("settle sketch {wrong}") is CommandResult { exit_code: 2, stdout: "", .. }
+    }
+
+    expect read_file("sketch") == castle
+  })
+}
+
+test "if no maze fits to begin with, settle refuses as odds does" with scenarios {
+  text = "+---+---+\n|   |   |\n+---+ ? +\n|   ?   |\n+---+---+\n"
+  reason = "no perfect maze fits, because the walls cut off A1 from the other squares"
+  with_sketch(text, () => {
+    expect_error("odds sketch", 1, reason)
+    expect_error("settle sketch 90", 1, reason)
+    expect read_file("sketch") == text
+  })
+}
+
+// Each gap is open in three of the four mazes.
+test "likely openings that make a loop together are refused, and none is saved" with scenarios {
+  reason = "no perfect maze fits, because the openings make a loop, A1-A2-B2-B1-A1"
+  with_sketch(blank(2, 2), () => {
+    expect_error("settle sketch 75", 1, "refused: with that choice {reason}")
+    expect read_file("sketch") == blank(2, 2)
+    expect run_command("settle sketch 76").stdout.starts_with("Drew 0 openings and 0 walls.\n\n")
+  })
+}
+
+// Each of B1's gaps is a wall in two of the three mazes.
+test "so are likely walls that cut off a square together" with scenarios {
+  text = "+---+---+---+\n|   ?   ?   |\n+   + ? +   +\n|           |\n+---+---+---+\n"
+  reason = "no perfect maze fits, because the walls cut off B1 from the other squares"
+  with_sketch(text, () => {
+    expect_error("settle sketch 66", 1, "refused: with that choice {reason}")
+    expect read_file("sketch") == text
   })
 }
 

@@ -3,7 +3,7 @@ import big { Nat }
 import unicode
 import ./counting { Odds, Split }
 import ./drawing { Drawing }
-import ./sketch { Sketch }
+import ./sketch { Sketch, State }
 import ./tree { Obstacle }
 
 pub fn total_line(total: Nat) -> Text {
@@ -14,6 +14,15 @@ pub fn total_line(total: Nat) -> Text {
 pub fn no_mazes(obstacle: Obstacle) -> Text {
   "{total_line(Nat.zero())}That's because {obstacle.describe()}.\n"
 }
+
+// How many openings and walls have been added to a sketch.
+pub fn drawn_line(before: Sketch, after: Sketch) -> Text {
+  openings = gap_count(after, :open) - gap_count(before, :open)
+  walls = gap_count(after, :wall) - gap_count(before, :wall)
+  "Drew {openings.with_noun("opening")} and {walls.with_noun("wall")}.\n"
+}
+
+fn gap_count(sketch: Sketch, state: State) -> Int { sketch.gaps.count(gap => gap.state == state) }
 
 // The sketch with each undecided gap's chance of being open, and then the total.
 pub fn odds_chart(drawing: Drawing, odds: Odds) -> Text {

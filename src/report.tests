@@ -8,6 +8,16 @@ import ./tree
 expect total_line(Nat.from_u64(1)) == "1 perfect maze fits this sketch.\n"
 expect total_line(Nat.from_u64(100_352)) == "100,352 perfect mazes fit this sketch.\n"
 
+test "only the gaps that were added are counted as drawn, with commas in thousands" {
+  var before = Sketch.blank(Grid { rows: 40, columns: 40 })
+  before.set(0, :open)
+  before.set(1, :wall)
+
+  // The first 25 rows have 79 gaps each, of the 3,120 in all.
+  expect drawn_line(before, before.completed(gap => gap.first < 25 * 40))
+    == "Drew 1,973 openings and 1,145 walls.\n"
+}
+
 fn label(open: u64, closed: u64) -> Text {
   chance_label(Split { open: Nat.from_u64(open), closed: Nat.from_u64(closed) })
 }
