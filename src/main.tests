@@ -422,6 +422,7 @@ table Concurrent | arguments: Str {
   erase          | "erase sketch A1 B1"
   count          | "count sketch"
   route          | "route sketch A2 A1 C1"
+  settle         | "settle sketch 80"
 }
 
 test "two commands at once act as if one ran after the other" (
@@ -437,6 +438,15 @@ test "whatever fails, the file has the old sketch or the new one" with scenarios
 
 test "whatever fails, the file has all of a route or none of it" with scenarios {
   with_sketch(blank_2_by_3, () => check_all_or_nothing("route sketch A2 A1 C1 C2"))
+}
+
+// Settling first opens this gap, and drawing the wall first changes which gaps are likely.
+test "settle goes by the odds of the sketch that it replaces" with scenarios {
+  with_sketch(castle, () => check_concurrent("settle sketch 80", "wall sketch C1 D1"))
+}
+
+test "whatever fails, the file has all the likely gaps or none of them" with scenarios {
+  with_sketch(castle, () => check_all_or_nothing("settle sketch 80"))
 }
 
 test "finish prints the maze with its doors and marks, and leaves the file alone" with scenarios {
@@ -585,6 +595,29 @@ test "a choice changes nothing on the paper but its gap, and a refused one not e
 
       result = run_command("{command.name} sketch {names[0]} {names[1]}")
       expect result.exit_code == if is_allowed { 0 } else { 1 }
+      expect read_file("sketch") == paper.picture(drawn)
+    }
+  })
+}
+
+test "settle changes nothing on the paper but its likely gaps, and if refused not even those" (
+  rows: SmallLength,
+  columns: SmallLength,
+  percent: Percent,
+  seed: Int,
+) with scenarios {
+  var rng = random.new(seed)
+  drawn = random_drawing(rows, columns, edit rng)
+  mazes = model.completions(drawn.sketch)
+  settled = model.settled(drawn.sketch, mazes, percent)
+  with_sketch(paper.picture(drawn), () => {
+    result = run_command("settle sketch {percent}")
+    if mazes.any(maze => model.fits(maze, settled)) {
+      stdout = "{report.drawn_line(drawn.sketch, settled)}\n{run_command("odds sketch").stdout}"
+      expect result == CommandResult { stdout }
+      expect read_file("sketch") == paper.picture(Drawing { ..drawn, sketch: settled })
+    } else {
+      expect result is CommandResult { exit_code: 1, stdout: "", .. }
       expect read_file("sketch") == paper.picture(drawn)
     }
   })
