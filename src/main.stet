@@ -139,6 +139,19 @@ fn save_change(path: Path, change: Change) -> Saved {
       }
     }
 
+    // The same goes for `settle`.
+    claim if change is :settle(percent) {
+      after drawing.parse(_) returned before {
+        succeeds == (settling.settle(before.sketch, percent) returned _)
+          and if fails Refusal(reason) {
+            any settling.settle(sketch, asked) failed Refusal(given) {
+              sketch == before.sketch and asked == percent and reason == given
+            }
+          }
+          and if fails Obstacle(obstacle) { obstacle.is_in(before.sketch) }
+      }
+    }
+
     var paper = drawing.parse(contents else fail io.error(path, :missing))
     next = match change {
       :choice(choice) => choosing.apply(paper.sketch, choice)
