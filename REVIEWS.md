@@ -36,3 +36,32 @@ In a scratch copy, each of these slips left all 134 claims proved. The committed
 - `--at-least` throws away 9,999 of its tries without measuring them.
 - `finish` ignores `--at-least` when it's given a seed.
 - `settle` prints the odds from before it drew anything.
+
+## 2027-01-08, at f54ee43
+
+A second look at the same code, where the review above didn't look. I found no new bug, and saw no wrong answer, panic or lost sketch. Two of its findings reach further than it says.
+
+### The slow `--at-least` is still there, and needs no special pattern
+This is an ordinary late sketch on an A4 page. It has the walls of a random maze, except along one line, and none of its openings.
+
+    out/mazes blank 42 59 | out/mazes finish - --seed 1 |
+      sed -e '2~2s/    /   ?/g; 3~2s/   / ? /g; 43s/---/ ? /g' \
+        -e '2s/^|   /| S /; 84s/   |$/ F |/' > late.txt
+    out/mazes finish late.txt --at-least 1000
+
+**Right answer:** giving up in seconds, as README.md says. After `settle late.txt 100`, just the same mazes fit, and the same command gives up in 4 s.
+
+**What it did:** it gave up after 80 s, where a blank A4 page took 12 s. Three other mazes with 95% to 99% of their walls drawn took 54 to 63 s. These times are from `stet build`.
+
+### For the owner to decide
+- **A `settle` that's stopped with Ctrl-C may have been saved, with nothing printed.** NOTES.md only gives this for output that can't be written. On a blank A4 page, `settle FILE 65` takes about 19 s. Stopped after 14 s, it had changed the file, and typing it again drew 8 walls that a single run doesn't draw.
+
+### What I tried
+- Fairness: about 150,000 runs of `finish` on 16 half-drawn sketches of up to 6 by 6 and 3 by 8, against a list of all their mazes. That was with and without `--at-least`, and with no seed, consecutive seeds and seeds 2^32 apart. Every maze that should come up did, no other did, and all six chi-squared totals were within 1.6 standard deviations.
+- Larger sketches: 120 half-drawn ones, such as 20 by 28, 120 by 3 and 2 by 710, against a separate determinant modulo a prime. The totals agreed, and so did both counts and the saved `wall` for up to four gaps of each. Every chance was rounded correctly and under the right column, even past ZZ.
+- Speed: `count`, `odds`, `settle`, `finish` and `solve` on 16 patterns of A4 page, such as combs, blocks and partly drawn mazes. `odds` was never slower than on a blank page, and `settle` took about twice as long as `odds`.
+- Saving: editing the file in place, or moving or deleting it, during `settle`, a write that's cut short, and closed standard streams. Also file modes, and names that are 255 bytes long or aren't UTF-8. I ran as root, so I couldn't try a file that I may not write.
+- Ctrl-C, SIGTERM and SIGHUP each stop it at once. A stopped `settle` can leave a hidden file, which the next save removes.
+- Reading: a terminal, pipes that stall for 70 s in either direction, UTF-16, tabs, an indented sketch, each line left out, and a 1 by 1. Also odd and extreme values of `--seed` and `--at-least`.
+
+I didn't check again what README.md calls proved.
