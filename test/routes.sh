@@ -43,3 +43,9 @@ marked 12 > sketch
 "$PROGRAM" finish sketch --at-least 40 > maze
 [ "$(length maze)" -ge 40 ]
 refused "gave up after 10,000 tries" finish sketch --at-least 145
+
+# A wall under every second row, one square short at alternate ends, makes 30 strips in a chain.
+# Giving up takes about 2 seconds of the processor's time.
+"$PROGRAM" blank 60 8 | sed -e '2s/^|   /| S /; 120s/^|   /| F /' \
+  -e '5~8s/ ? +/---+/g; 5~8s/---+$/ ? +/; 9~8s/ ? /---/2g' > sketch
+(ulimit -t 10; refused "gave up after 10,000 tries" finish sketch --at-least 460)
