@@ -165,3 +165,66 @@ test "a route that's decided and too short is refused without a try" {
     _ => panic("it drew"),
   ) fails TooShort.decided(2)
 }
+
+// Each step of a walk takes one draw, so this measures work without a clock.
+fn draws_to_finish(sketch: Sketch, edit rng: random.Rng) -> Int {
+  var draws = 0
+  _ = finish(sketch, limit => {
+    draws += 1
+    rng.below(limit)
+  })
+
+  draws
+}
+
+type Side = Int where 1 <= it <= 20
+
+test "if only one maze fits, finishing takes at most one draw for each square" (
+  rows: Side,
+  columns: Side,
+  seed: Int,
+) {
+  var rng = random.new(seed)
+  sketch = model.with_one_maze(Grid { rows, columns }, rng.below(rows * columns), edit rng)
+  expect draws_to_finish(sketch, edit rng) <= rows * columns
+}
+
+// Puts the parts one under another, with a wall between each two that has one way through it.
+fn stacked(parts: [Sketch], edit rng: random.Rng) -> Sketch {
+  columns = parts[0].grid.columns
+  var sketch = Sketch.blank(Grid { rows: parts.sum(part => part.grid.rows), columns }), top = 0
+  for part in parts {
+    if top > 0 {
+      for column in 0..columns { sketch.set(sketch.gap_below(top - 1, column), :wall) }
+      way_through = sketch.gap_below(top - 1, rng.below(columns))
+      sketch.set(way_through, if rng.chance(0.5) { :open } else { :undecided })
+    }
+
+    for index, gap in part.gaps { sketch.set(sketch.gap_right_of(top, 0) + index, gap.state) }
+    top += part.grid.rows
+  }
+
+  sketch
+}
+
+test "parts with one way between them take about as long to finish together as apart" (
+  columns: Side,
+  seed: Int,
+) {
+  var rng = random.new(seed)
+  parts = List.filled_by(40, _ => {
+    grid = Grid { rows: rng.between(1, 4), columns }
+    model.half_drawn(grid, rng.below(Sketch.blank(grid).gaps.size + 1), edit rng)
+  })
+
+  whole = stacked(parts, edit rng)
+  var together = 0, apart = 0
+  for _ in 0..20 {
+    together += draws_to_finish(whole, edit rng)
+
+    // The way out of a part may take a draw too.
+    for part in parts { apart += draws_to_finish(part, edit rng) + 1 }
+  }
+
+  expect together <= 2 * apart
+}

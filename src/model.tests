@@ -1,5 +1,6 @@
 // A slow model, written from the words of SPEC.md, and the sketches to try it on. It only uses the
 // program's code to hold a sketch.
+import graph
 import random
 import ./grid { Grid }
 import ./sketch { Sketch, State }
@@ -143,5 +144,28 @@ pub fn half_drawn(grid: Grid, undecided_count: Size, edit rng: random.Rng) -> Sk
   }
 
   for index in rng.sample(order, undecided_count) { sketch.set(index, :undecided) }
+  sketch
+}
+
+// Some perfect maze, with this many of its openings rubbed out, and then each wall that would only
+// make a loop. No other maze fits.
+pub fn with_one_maze(grid: Grid, rubbed_out: Size, edit rng: random.Rng) -> Sketch {
+  var sketch = half_drawn(grid, 0, edit rng), joined = graph.UnionFind.new()
+  indexes = List.filled_by(sketch.gaps.size, index => index)
+  for index in rng.sample(indexes.filter(i => sketch.gaps[i].state == :open), rubbed_out) {
+    sketch.set(index, :undecided)
+  }
+
+  for gap in sketch.gaps {
+    if gap.state == :open { _ = joined.union(gap.first, gap.second) }
+  }
+
+  for index in indexes {
+    gap = sketch.gaps[index]
+    if gap.state == :wall and joined.find(gap.first) == joined.find(gap.second) {
+      sketch.set(index, :undecided)
+    }
+  }
+
   sketch
 }

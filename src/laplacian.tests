@@ -1,0 +1,19 @@
+import random
+import ./grid { Grid }
+import ./model
+
+type Side = Int where 1 <= it <= 20
+
+// The work of counting, and of finding odds, grows with the entries that elimination fills in.
+test "if only one maze fits, counting takes at most one entry for each room" (
+  rows: Side,
+  columns: Side,
+  seed: Int,
+) {
+  var rng = random.new(seed)
+  sketch = model.with_one_maze(Grid { rows, columns }, rng.below(rows * columns), edit rng)
+  rooms = Rooms.of_sketch(sketch)
+  elimination = eliminate(rooms)
+  expect elimination.tree_count().to_u64() == 1
+  expect elimination.rows.sum(row => row.size) <= rooms.count
+}
