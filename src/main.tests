@@ -457,6 +457,22 @@ test "finish prints the maze with its doors and marks, and leaves the file alone
   })
 }
 
+test "finish opens every gap that's the only way through" with scenarios {
+  text = """
+    +   +---+---+---+
+    | S ?   |   ?   |
+    + ? +---+ ? + ? +
+    |   |   ?   |   |
+    + ? + ? + ? + ? +
+    |   ?   |   | F
+    +---+---+---+---+
+
+    """
+  with_sketch(text, () => {
+    expect run_command("finish sketch") == CommandResult { stdout: text.replace("?", " ") }
+  })
+}
+
 test "only a seed repeats a maze" with scenarios {
   with_sketch(blank(8, 8), () => {
     expect run_command("finish sketch --seed 7") == run_command("finish sketch --seed 7")
@@ -465,15 +481,14 @@ test "only a seed repeats a maze" with scenarios {
   })
 }
 
-// This was printed before there was an --at-least.
 test "a seed goes on giving the same maze" with scenarios {
   stdout = """
     +---+---+---+---+---+
-    |               |   |
-    +---+---+   +   +   +
-    |           |       |
-    +---+   +   +---+---+
-    |       |           |
+    |   |               |
+    +   +   +---+---+---+
+    |       |       |   |
+    +   +---+   +---+   +
+    |                   |
     +---+---+---+---+---+
 
     """
@@ -489,6 +504,36 @@ test "--at-least prints a maze whose route is long enough" with scenarios {
   with_sketch(marked_2_by_3, () => {
     expect run_command("finish sketch --at-least {each(5, 6)}") == CommandResult { stdout }
     expect read_file("sketch") == marked_2_by_3
+  })
+}
+
+test "--at-least finds the one long route through two parts of a sketch" with scenarios {
+  text = """
+    +---+---+---+
+    | S ?   ?   |
+    + ? + ? + ? +
+    |   ?   ?   |
+    +---+---+ ? +
+    |   ?   ?   |
+    + ? + ? + ? +
+    | F ?   ?   |
+    +---+---+---+
+
+    """
+  stdout = """
+    +---+---+---+
+    | S |       |
+    +   +   +   +
+    |       |   |
+    +---+---+   +
+    |       |   |
+    +   +   +   +
+    | F |       |
+    +---+---+---+
+
+    """
+  with_sketch(text, () => {
+    expect run_command("finish sketch --at-least 12") == CommandResult { stdout }
   })
 }
 

@@ -1,6 +1,7 @@
 // Squares that are joined by openings make a room. A perfect completion opens just enough
 // undecided gaps to join all the rooms, so the completions are the spanning trees of this graph.
 import graph
+import ./blocks
 import ./grid { Grid }
 import ./sketch { Sketch }
 import ./tree
@@ -12,7 +13,9 @@ pub fn Link.other_end(self, room: Size) -> Size {
   if room == @low { @high } else { @low }
 }
 
-// The links always connect all the rooms.
+// The links always connect all the rooms. They're rearranged, with the same spanning trees, so that
+// parts of the sketch that only meet at one room or one link all meet at room 0 instead. Walks stop
+// there and elimination leaves it out, so neither does any work between those parts.
 pub type Rooms { pub readonly count: Size, pub readonly links: List<Link> }
 
 // Fails with an Obstacle if no maze fits the sketch.
@@ -39,12 +42,18 @@ pub fn Rooms.of_sketch(sketch: Sketch) -> Rooms {
     numbers.get(joined.find(square)) else panic("the sweep meets every square")
   })
 
-  var links = List<Link>()
+  var gap_indexes = List<Size>(), ends = List<(Int, Int)>()
   for gap_index, gap in sketch.gaps {
     (a, b) = (room_of[gap.first], room_of[gap.second])
     if gap.state == :undecided and a != b {
-      links.push(Link { gap_index, low: min(a, b), high: max(a, b) })
+      gap_indexes.push(gap_index)
+      ends.push((a, b))
     }
+  }
+
+  var links = List<Link>()
+  for i, (a, b) in blocks.join_at_hubs(numbers.size, ends) {
+    links.push(Link { gap_index: gap_indexes[i], low: min(a, b), high: max(a, b) })
   }
 
   Rooms { count: numbers.size, links }
