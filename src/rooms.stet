@@ -44,6 +44,8 @@ pub fn Rooms.of_sketch(sketch: Sketch) -> Rooms {
 
   var gap_indexes = List<Size>(), ends = List<(Int, Int)>()
   for gap_index, gap in sketch.gaps {
+    invariant every index in gap_indexes { sketch.gaps.get(index)?.state == :undecided }
+
     (a, b) = (room_of[gap.first], room_of[gap.second])
     if gap.state == :undecided and a != b {
       gap_indexes.push(gap_index)
