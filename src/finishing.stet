@@ -31,7 +31,12 @@ pub fn finish(sketch: Sketch, random_below: fn(Int) -> Int) -> Sketch {
   claim fails == not has_perfect_completion(sketch)
   claim if fails obstacle { obstacle.is_in(sketch) }
 
-  links = random_spanning_tree(Rooms.of_sketch(sketch), random_below)
+  pick(sketch, Rooms.of_sketch(sketch), random_below)
+}
+
+// The rooms have to be the sketch's own.
+fn pick(sketch: Sketch, rooms: Rooms, random_below: fn(Int) -> Int) -> Sketch {
+  links = random_spanning_tree(rooms, random_below)
   chosen = Set.of(links.map(link => sketch.gaps[link.gap_index]))
   maze = sketch.completed(gap => chosen.has(gap))
 
@@ -68,20 +73,19 @@ pub fn finish_at_least(
     }
   }
 
-  claim if fails TooShort.gave_up(longest) {
-    longest < least.value() and finish.calls.size == 10_000
-  }
+  claim if fails TooShort.gave_up(longest) { longest < least.value() and pick.calls.size == 10_000 }
 
   if solving.decided_route(sketch, ends) is some(route) and is_short(route.size, least) {
     fail TooShort.decided(route.size)
   }
 
+  rooms = Rooms.of_sketch(sketch)
   var longest: Size = 0
   for tries in 0..most_tries {
-    invariant finish.calls.size == tries and (tries == 0 or longest < least.value())
+    invariant pick.calls.size == tries and (tries == 0 or longest < least.value())
     invariant tries > 0 or longest == 0
 
-    maze = finish(sketch, random_below)
+    maze = pick(sketch, rooms, random_below)
     length = route_length(maze, ends)
     if not is_short(length, least) { return maze }
     longest = max(longest, length)
