@@ -9,6 +9,7 @@ import ./counting
 import ./drawing { Drawing, SyntaxError }
 import ./finishing { TooShort }
 import ./grid { Grid, Length }
+import ./laplacian
 import ./perfect {
   completes, has_perfect_completion, is_at_least_apart, is_decided, is_perfect,
   is_route_in_every_maze,
@@ -67,6 +68,12 @@ const exit_bad_input: u8 = 2
 
 // Only a choice or settling changes a file.
 claim never uses files except [files.read, save_change]
+
+// Settling twice isn't settling once, so there's no long count to interrupt between its save and
+// the output that tells of it.
+claim before laplacian.eliminate(_) {
+  every save_change(_, change) returned _ { change is not :settle(_) }
+}
 
 fn load(path: Path?) -> Drawing { drawing.parse(io.reader_or_stdin(path).read_all()) }
 
