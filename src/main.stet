@@ -57,9 +57,6 @@ Command is cli.Cli
 // What a command does to the sketch in a file.
 type Change = choice(Choice) | settle(Percent)
 
-// The sketch that a file held before a change, and all that it holds now.
-data Saved { before: Sketch, paper: Drawing }
-
 type TooManySquares {}
 type UndecidedRoute {}
 
@@ -72,8 +69,11 @@ claim never uses files except [files.read, save_change]
 // Settling twice isn't settling once, so there's no long count to interrupt between its save and
 // the output that tells of it.
 claim before laplacian.eliminate(_) {
-  every save_change(_, change) returned _ { change is not :settle(_) }
+  every save_change(_, change, _) returned _ { change is not :settle(_) }
 }
+
+// Nor is anything printed before a save, which might yet fail.
+claim before save_change(_, _, _) { not Stdout.write_unbuffered called }
 
 fn load(path: Path?) -> Drawing { drawing.parse(io.reader_or_stdin(path).read_all()) }
 
@@ -106,10 +106,11 @@ fn odds(paper: Drawing, options: OddsOptions) -> Text {
   if options.counts { "{chart}\n{report.counts_table(paper.sketch, found)}" } else { chart }
 }
 
-fn save_change(path: Path, change: Change) -> Saved {
+// Before anything is saved, `prepare` gets the old sketch and the new drawing. Returns its result.
+fn save_change<R: Owned>(path: Path, change: Change, prepare: pure fn(Sketch, Drawing) -> R) -> R {
   claim never uses files except [io.update]
 
-  var saved: Saved? = none
+  var prepared: R? = none
   io.update(path, contents => {
     // What's saved is the drawing that was read, with nothing changed but the gaps that were named
     // or settled. Unless one is erased, some perfect maze still fits, and nothing drawn is lost.
@@ -166,24 +167,25 @@ fn save_change(path: Path, change: Change) -> Saved {
     }
 
     before = replace(edit paper.sketch, next)
-    saved = Saved { before, paper }
+    prepared = prepare(before, paper)
     paper.text().into_bytes()
   })
 
-  saved else panic("an update that succeeds has run its closure")
+  prepared else panic("an update that succeeds has run its closure")
 }
 
 fn choose(path: Path, choice: Choice) -> Text {
-  Saved { paper, .. } = take save_change(path, :choice(choice))
+  paper = save_change(path, :choice(choice), (_, after) => after)
 
   // An erasure has succeeded even if there's still no maze to give odds for.
   odds(paper, OddsOptions { counts: false }) catch obstacle { report.no_mazes(obstacle) }
 }
 
 fn settle(path: Path, percent: Percent) -> Text {
-  Saved { before, paper } = save_change(path, :settle(percent))
-  chart = odds(paper, OddsOptions { counts: false })
-  "{report.drawn_line(before, paper.sketch)}\n{chart}"
+  save_change(path, :settle(percent), (before, paper) => {
+    chart = odds(paper, OddsOptions { counts: false }) catch _ { panic("settling leaves a maze") }
+    "{report.drawn_line(before, paper.sketch)}\n{chart}"
+  })
 }
 
 fn solve(paper: Drawing) -> Text {
@@ -277,7 +279,7 @@ fn draw(edit seeded: random.Rng?, limit: Int) -> Int {
 // Returns what to print.
 fn run(command: Command) -> Text {
   // Only these five commands save anything, and they save the change that was typed.
-  claim before save_change(_, change) {
+  claim before save_change(_, change, _) {
     match command {
       :wall(_, first, second) => change == :choice(:gap(first, second, :wall))
       :open(_, first, second) => change == :choice(:gap(first, second, :open))
