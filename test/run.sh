@@ -18,3 +18,10 @@ cmp before sketch
 "$PROGRAM" finish sketch > maze
 [ "$(tr -cd '?' < maze | wc -c)" -eq 0 ]
 [ "$("$PROGRAM" count - < maze)" = "1 perfect maze fits this sketch." ]
+
+# The output is lost, but the choice isn't.
+code=0
+"$PROGRAM" settle sketch 100 > /dev/full 2> err || code=$?
+[ "$code" -eq 2 ]
+grep -q 'the sketch was saved.*the disk is full' err
+[ "$(tr -cd '?' < sketch | wc -c)" -eq 10 ]
