@@ -1,7 +1,8 @@
 // These tests run the real main on a simulated machine.
 import clock { FakeRandom }
 import server/scenarios {
-  CommandResult, check_all_or_nothing, check_concurrent, read_file, run_command,
+  CommandResult, check_all_or_nothing, check_concurrent, main_host, read_file, run_command,
+  start_command, write_file,
 }
 import ./model
 import ./paper
@@ -447,6 +448,57 @@ test "settle goes by the odds of the sketch that it replaces" with scenarios {
 
 test "whatever fails, the file has all the likely gaps or none of them" with scenarios {
   with_sketch(castle, () => check_all_or_nothing("settle sketch 80"))
+}
+
+// On the castle, each of these is refused, fails, only prints, or changes the file and prints.
+const assorted_commands: List<Text> = [
+  "blank 2 2",
+  "count sketch",
+  "odds sketch",
+  "solve sketch",
+  "finish sketch",
+  "finish sketch --at-least 10",
+  "wall sketch A1 A2",
+  "wall sketch A1 B1",
+  "wall lost A1 A2",
+  "open sketch A1 A2",
+  "open sketch B1 B2",
+  "erase sketch B1 B2",
+  "erase sketch A1 B2",
+  "route sketch A1 A3 B3",
+  "route sketch A2 D2",
+  "settle sketch 80",
+  "settle sketch 60",
+]
+
+// Runs a command on the castle with nobody reading its output, so that it has to fail.
+fn expect_to_tell_if_saved(command: Str) {
+  process = start_command(command)
+  process.close_output()
+  exit_code = process.wait_for_exit(1m)
+  is_changed = read_file("sketch") != castle
+  expect process.stderr().contains("the sketch was saved") == is_changed
+  expect exit_code == 2 or (exit_code == 1 and not is_changed)
+}
+
+test "an error says that the sketch was saved just when it was" with scenarios {
+  with_sketch(castle, () => {
+    for command in assorted_commands {
+      write_file("sketch", castle)
+      expect_to_tell_if_saved(command)
+    }
+  })
+}
+
+test "a save that fails prints nothing, and doesn't say that it saved" with scenarios {
+  with_sketch(castle, () => {
+    main_host().edit_disk((edit disk) => { disk.free_bytes = 0 })
+    for command in ["settle sketch 80", "wall sketch A1 A2"] {
+      expect_error(command, 2, "sketch: the disk is full")
+    }
+
+    expect read_file("sketch") == castle
+  })
 }
 
 test "finish prints the maze with its doors and marks, and leaves the file alone" with scenarios {
