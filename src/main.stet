@@ -59,6 +59,7 @@ type Change = choice(Choice) | settle(Percent)
 
 type TooManySquares {}
 type UndecidedRoute {}
+type SavedButNotShown { cause: io.Error }
 
 const exit_refused: u8 = 1
 const exit_bad_input: u8 = 2
@@ -304,13 +305,27 @@ fn run(command: Command) -> Text {
   }
 }
 
+fn run_and_print(command: Command) {
+  // Whatever fails after a save says that there was one, and nothing else does.
+  claim (fails SavedButNotShown) == (fails and save_change returned _)
+
+  output = run(command)
+  io.write_stdout(output) catch cause {
+    if command is :wall(..) | :open(..) | :erase(..) | :route(..) | :settle(..) {
+      fail SavedButNotShown { cause }
+    }
+
+    fail cause
+  }
+}
+
 fn report_error(exit_code: u8, message: Str) -> u8 {
   io.report(exit_code, "mazes: {system.unquoted_line(message)}")
 }
 
 fn main() -> u8 {
   command = cli.read<Command>("mazes") catch e { return cli.report(e) }
-  io.write_stdout(run(command)) catch failure {
+  run_and_print(command) catch failure {
     return match failure {
       Obstacle(e) => report_error(exit_refused, "no perfect maze fits, because {e.describe()}")
       Refusal(e) => report_error(exit_refused, "refused: {e.describe()}")
@@ -320,6 +335,10 @@ fn main() -> u8 {
       NoSuchGap(e) => report_error(exit_bad_input, e.describe())
       TooManySquares(_) => report_error(exit_bad_input, "that's too many squares to number")
       SyntaxError(e) => report_error(exit_bad_input, e.describe())
+      SavedButNotShown(e) => report_error(
+        exit_bad_input,
+        "the sketch was saved, but couldn't be shown: {e.cause.unquoted()}",
+      )
       io.Error(e) => report_error(exit_bad_input, "{e.unquoted()}")
     }
   }
