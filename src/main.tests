@@ -331,11 +331,15 @@ test "if no maze fits to begin with, settle refuses as odds does" with scenarios
   })
 }
 
+fn clash(reason: Str) -> Text {
+  "refused: the likely gaps don't fit together, so none was drawn. "
+    + "With all of them, {reason}. Try a higher percent."
+}
+
 // Each gap is open in three of the four mazes.
 test "likely openings that make a loop together are refused, and none is saved" with scenarios {
-  reason = "no perfect maze fits, because the openings make a loop, A1-A2-B2-B1-A1"
   with_sketch(blank(2, 2), () => {
-    expect_error("settle sketch 75", 1, "refused: with that choice {reason}")
+    expect_error("settle sketch 75", 1, clash("the openings make a loop, A1-A2-B2-B1-A1"))
     expect read_file("sketch") == blank(2, 2)
     expect run_command("settle sketch 76").stdout.starts_with("Drew 0 openings and 0 walls.\n\n")
   })
@@ -344,10 +348,40 @@ test "likely openings that make a loop together are refused, and none is saved" 
 // Each of B1's gaps is a wall in two of the three mazes.
 test "so are likely walls that cut off a square together" with scenarios {
   text = "+---+---+---+\n|   ?   ?   |\n+   + ? +   +\n|           |\n+---+---+---+\n"
-  reason = "no perfect maze fits, because the walls cut off B1 from the other squares"
   with_sketch(text, () => {
-    expect_error("settle sketch 66", 1, "refused: with that choice {reason}")
+    expect_error("settle sketch 66", 1, clash("the walls cut off B1 from the other squares"))
     expect read_file("sketch") == text
+  })
+}
+
+test "the castle's likely gaps clash at 60" with scenarios {
+  ring = "A1-A2-A3-B3-C3-D3-D2-D1-C1-B1-A1"
+  with_sketch(castle, () => {
+    expect_error("settle sketch 60", 1, clash("the openings make a loop, {ring}"))
+    expect run_command("count sketch").stdout == "205 perfect mazes fit this sketch.\n"
+  })
+}
+
+test "walls that clash are refused in other words than a wall that we chose" with scenarios {
+  text = """
+    +---+---+---+
+    |   ?   ?   |
+    +   +   +---+
+    |   ?       |
+    + ? +   +   +
+    |       |   |
+    +---+---+---+
+
+    """
+  with_sketch(text, () => {
+    expect_error("settle sketch 60", 1, clash("the walls cut off A1, A2 from the other squares"))
+    write_file("sketch", "+---+---+\n|   |   |\n+ ? + ? +\n|   ?   |\n+---+---+\n")
+    expect_error(
+      "wall sketch A1 A2",
+      1,
+      "refused: with that choice no perfect maze fits, because "
+        + "the walls cut off A1 from the other squares",
+    )
   })
 }
 
