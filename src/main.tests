@@ -754,6 +754,36 @@ test "settle changes nothing on the paper but its likely gaps, and if refused no
   })
 }
 
+// The reason that `count` gives why no maze fits a sketch, or none if one does.
+fn reason_against(sketch: Sketch) -> Text? {
+  answer = run_command("count -", input: paper.picture(Drawing { sketch })).stdout
+  (_, reason) = answer.cut_text("That's because ")
+  (try reason).trim_suffix(".\n")
+}
+
+test "settle only blames the paper for what's on it, and otherwise blames the likely gaps"
+    with scenarios {
+  var rng = random.new(16), clashes = 0, misfits = 0
+  with_sketch("", () => {
+    for _ in 0..100 {
+      sketch = model.half_drawn(Grid { rows: 3, columns: rng.between(2, 4) }, 7, edit rng)
+      drawn = model.changed(sketch, rng.below(sketch.gaps.size), State.all[rng.below(3)])
+      percent = rng.between(51, 70)
+      write_file("sketch", paper.picture(Drawing { sketch: drawn }))
+      settled = model.settled(drawn, model.completions(drawn), percent)
+      if reason_against(drawn) is some(reason) {
+        expect_error("settle sketch {percent}", 1, "no perfect maze fits, because {reason}")
+        misfits += 1
+      } else if reason_against(settled) is some(reason) {
+        expect_error("settle sketch {percent}", 1, clash(reason))
+        clashes += 1
+      }
+    }
+  })
+
+  expect clashes >= 20 and misfits > 0
+}
+
 // finishing.tests shows that a fair source of chance gives a fair maze. These two tests show that
 // main passes on a fair source, untouched.
 fn blank_drawing(rows: Length, columns: Length) -> Drawing { drawing.parse(blank(rows, columns)) }
