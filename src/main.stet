@@ -15,7 +15,7 @@ import ./perfect {
   is_route_in_every_maze,
 }
 import ./report
-import ./settling { Percent }
+import ./settling { Clash, Percent }
 import ./sketch { Sketch, State }
 import ./solving { Ends, UnclearEnds }
 import ./tree { Obstacle }
@@ -152,8 +152,8 @@ fn save_change<R: Owned>(path: Path, change: Change, prepare: pure fn(Sketch, Dr
     claim if change is :settle(percent) {
       after drawing.parse(_) returned before {
         succeeds == (settling.settle(before.sketch, percent) returned _)
-          and if fails Refusal(reason) {
-            any settling.settle(sketch, asked) failed Refusal(given) {
+          and if fails Clash(reason) {
+            any settling.settle(sketch, asked) failed Clash(given) {
               sketch == before.sketch and asked == percent and reason == given
             }
           }
@@ -329,6 +329,7 @@ fn main() -> u8 {
     return match failure {
       Obstacle(e) => report_error(exit_refused, "no perfect maze fits, because {e.describe()}")
       Refusal(e) => report_error(exit_refused, "refused: {e.describe()}")
+      Clash(e) => report_error(exit_refused, "refused: {e.describe()}")
       TooShort(e) => report_error(exit_refused, e.describe())
       UndecidedRoute(_) => report_error(exit_refused, "the route isn't decided yet")
       UnclearEnds(_) => report_error(exit_bad_input, "one square must be marked S and one F")

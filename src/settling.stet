@@ -1,6 +1,5 @@
 // Drawing in all the likely gaps at once.
 import big { Nat }
-import ./choosing { Refusal }
 import ./counting { Odds, Split }
 import ./perfect { has_perfect_completion }
 import ./sketch { Gap, Sketch, State }
@@ -8,6 +7,14 @@ import ./tree { Obstacle }
 
 // It's over half, so a gap can't be likely both ways.
 pub type Percent = Int where 51 <= it <= 100
+
+// The likely gaps can't all be drawn. The obstacle isn't on the paper, but they would make it.
+pub data Clash { obstacle: Obstacle }
+
+pub fn Clash.describe(self) -> Text {
+  "the likely gaps don't fit together, so none was drawn. "
+    + "With all of them, {@obstacle.describe()}. Try a higher percent."
+}
 
 // What an undecided gap with these counts should become.
 spec fn likely_state(split: Split, percent: Int) -> State {
@@ -30,7 +37,7 @@ spec fn settles(before: Sketch, after: Sketch, odds: Odds, percent: Int) -> Bool
 }
 
 // Returns the sketch with its likely gaps drawn. Fails with an Obstacle if no maze fits to begin
-// with, or with a Refusal if none would afterward.
+// with, or with a Clash if none would afterward.
 pub fn settle(sketch: Sketch, percent: Percent) -> Sketch {
   // It goes by the odds of the sketch as it was.
   claim if succeeds {
@@ -60,11 +67,11 @@ pub fn settle(sketch: Sketch, percent: Percent) -> Sketch {
   // is true.
   claim (fails Obstacle) == not has_perfect_completion(sketch)
   claim if fails Obstacle(obstacle) { obstacle.is_in(sketch) }
-  claim if fails Refusal(reason) {
+  claim if fails Clash(clash) {
     any counting.odds(counted) returned found {
-      counted == sketch and reason is :leaves_no_maze(obstacle) and any drawn: Sketch {
+      counted == sketch and any drawn: Sketch {
         settles(sketch, drawn, found, percent)
-          and obstacle.is_in(drawn)
+          and clash.obstacle.is_in(drawn)
           and not has_perfect_completion(drawn)
       }
     }
@@ -87,7 +94,7 @@ pub fn settle(sketch: Sketch, percent: Percent) -> Sketch {
   }
 
   // Gaps that are each likely may be impossible together, like the four of a blank 2 by 2.
-  _ = tree.fit(next) catch obstacle { fail Refusal.leaves_no_maze(obstacle) }
+  _ = tree.fit(next) catch obstacle { fail Clash { obstacle } }
   next
 }
 

@@ -16,7 +16,7 @@ test "the likely gaps are drawn if some maze has them all, and refused if none d
       if mazes.any(maze => model.fits(maze, expected)) {
         expect settle(sketch, percent) == expected
       } else {
-        expect settle(sketch, percent) fails Refusal.leaves_no_maze(_)
+        expect settle(sketch, percent) fails Clash { .. }
       }
     }
   }
