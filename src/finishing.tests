@@ -123,6 +123,16 @@ test "that still holds for rooms with many links" {
   expect_exactly_fair(sketch, 2)
 }
 
+test "that still holds for two loops that share a square, or have one gap between them" {
+  var eight = Sketch.blank(Grid { rows: 3, columns: 3 })
+  for index in [eight.gap_below(0, 2), eight.gap_below(1, 0)] { eight.set(index, :wall) }
+  expect_exactly_fair(eight, 2)
+
+  var glasses = Sketch.blank(Grid { rows: 2, columns: 4 })
+  glasses.set(glasses.gap_right_of(0, 1), :wall)
+  expect_exactly_fair(glasses, 4)
+}
+
 test "in a larger sketch, each gap is opened as often as its odds say" {
   var rng = random.new(10)
   sketch = model.half_drawn(Grid { rows: 8, columns: 9 }, 90, edit rng)
