@@ -1,7 +1,7 @@
 # Notes
 
 ## Open questions
-- What should `settle` do when the likely gaps can't all be drawn together? Each gap of a blank 2 by 2 is open in 75% of its mazes, but opening all four makes a loop. The ticket says to draw each, and rule 3 says that a choice that leaves no maze is refused. For now rule 3 wins, and nothing is drawn. It could instead draw as many as fit, but would then have to favor some gaps over others that are just as likely.
+None.
 
 ## Rules that always hold
 1. A finished maze keeps every wall and opening that we drew, and our doors and marks.
@@ -15,11 +15,14 @@
 9. A route that we draw is saved whole or not at all, and changes no other gap.
 10. `settle` only draws in undecided gaps that are likely enough, each the likelier way. Our walls, openings, doors and marks stay.
 11. Settling at 100 leaves the count as it was.
+12. A `settle` that's stopped while it's working out odds leaves our sketch as it was. Its "Drew" line never comes before the save.
+13. An error says "the sketch was saved" just when the command has saved and then can't write its output.
 
 ## Other rules
 - A door in the outer wall doesn't change the count, since a route never leaves the paper. The outer wall can't be undecided.
 - A choice can't overrule what's drawn. The wall or opening has to be erased first, so a mistyped square can't undo the child's work.
-- If the output can't be written, as on a full disk or after `| head`, the command says so and exits with 2. A choice has been saved by then, and the message doesn't say that. Repeating the choice is harmless, except that a second `settle` goes by the new odds, and may draw more.
+- If the output can't be written, as on a full disk or after `| head`, the command says so and exits with 2. A choice or a `settle` that was accepted counts as saved, even if it had nothing to change.
+- `wall`, `open`, `erase` and `route` save before they work out the new odds, so one that's stopped may have saved and printed nothing. Repeating it is harmless, whereas a second `settle` goes by the new odds, and may draw more.
 - A seed has 64 bits, so with one, most mazes of a large sketch can't come up, even a blank 8 by 8. Without it, all can.
 - A sketch can have up to 2^32 squares, though time or memory runs out long before that, with no warning.
 - Erasing is never refused, even if no maze fits afterward, since mending a sketch may take several erasures.
@@ -41,4 +44,4 @@
 - `--at-least` takes a whole number from 1 up, even one that's more than the sketch's squares, or exits with 2. It gives up with 1 after 10,000 mazes that fall short, giving the longest route that it saw, and never says that no such maze exists. If the route is decided and too short, it refuses at once with 1, giving its length.
 - The same seed, sketch and `--at-least` give the same maze.
 - `settle` takes a whole number from 51 to 100, with no percent sign, or exits with 2. It goes by the exact chances from before the command, and a chance of just that percent is enough.
-- If the likely gaps together leave no maze, `settle` draws none of them, and exits with 1, giving the reason as `open` does. If no gap is likely enough, it succeeds.
+- If the likely gaps together leave no maze, `settle` draws none of them, and exits with 1. It names the loop or the wall that they would make, and says to try a higher percent. If no gap is likely enough, it succeeds.
