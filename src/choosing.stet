@@ -292,13 +292,14 @@ pub fn NoSuchGap.describe(self) -> Text {
   }
 }
 
-pub fn Refusal.describe(self) -> Text {
+pub fn Refusal.describe(self) -> Text { "refused: {@reason()}" }
+
+fn Refusal.reason(self) -> Text {
   match self {
     :already_wall => "that gap is already a wall, so erase it first"
     :already_open => "that gap is already open, so erase it first"
     :crosses_wall(first, second) =>
       "the route crosses the wall between {first} and {second}, so erase it first"
-    :leaves_no_maze(obstacle) =>
-      "with that choice no perfect maze fits, because {obstacle.describe()}"
+    :leaves_no_maze(obstacle) => "with that choice {obstacle.describe()}"
   }
 }

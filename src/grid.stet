@@ -8,6 +8,10 @@ pub type Length = Int where 1 <= it <= max_squares
 
 pub data Grid { rows: Length, columns: Length } where rows * columns <= max_squares
 
+pub data TooManySquares {}
+
+pub fn TooManySquares.describe(self) -> Text { "that's too many squares to number" }
+
 pub fn Grid.of_size(rows: Int, columns: Int) -> Grid? {
   if rows < 1 or columns < 1 or rows > max_squares / columns { return none }
   Grid { rows, columns }

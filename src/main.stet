@@ -8,7 +8,7 @@ import ./choosing { Choice, NoSuchGap, Refusal }
 import ./counting
 import ./drawing { Drawing, SyntaxError }
 import ./finishing { TooShort }
-import ./grid { Grid, Length }
+import ./grid { Grid, Length, TooManySquares }
 import ./laplacian
 import ./perfect {
   completes, has_perfect_completion, is_at_least_apart, is_decided, is_perfect,
@@ -17,7 +17,7 @@ import ./perfect {
 import ./report
 import ./settling { Clash, Percent }
 import ./sketch { Sketch, State }
-import ./solving { Ends, UnclearEnds }
+import ./solving { Ends, UnclearEnds, UndecidedRoute }
 import ./tree { Obstacle }
 
 // Counts the perfect mazes that fit a half-drawn sketch, and finishes it fairly.
@@ -57,9 +57,11 @@ Command is cli.Cli
 // What a command does to the sketch in a file.
 type Change = choice(Choice) | settle(Percent)
 
-type TooManySquares {}
-type UndecidedRoute {}
 type SavedButNotShown { cause: io.Error }
+
+fn SavedButNotShown.describe(self) -> Text {
+  "the sketch was saved, but couldn't be shown: {@cause.unquoted()}"
+}
 
 const exit_refused: u8 = 1
 const exit_bad_input: u8 = 2
@@ -264,16 +266,16 @@ fn finish(paper: Drawing, seed: Int?, at_least: Integer? = none) -> Text {
       paper.sketch,
       Ends.of_drawing(paper),
       least,
-      n => draw(edit seeded, n),
+      n => random_below(edit seeded, n),
     )
   } else {
-    finishing.finish(paper.sketch, n => draw(edit seeded, n))
+    finishing.finish(paper.sketch, n => random_below(edit seeded, n))
   }
 
   Drawing { ..paper, sketch: maze }.text()
 }
 
-fn draw(edit seeded: random.Rng?, limit: Int) -> Int {
+fn random_below(edit seeded: random.Rng?, limit: Int) -> Int {
   if edit seeded is some(rng) { rng.below(limit) } else { Random.below(limit) }
 }
 
@@ -323,24 +325,22 @@ fn report_error(exit_code: u8, message: Str) -> u8 {
   io.report(exit_code, "mazes: {system.unquoted_line(message)}")
 }
 
+// Each failure has its whole message in `describe`, in the module that declares it.
 fn main() -> u8 {
   command = cli.read<Command>("mazes") catch e { return cli.report(e) }
   run_and_print(command) catch failure {
     return match failure {
-      Obstacle(e) => report_error(exit_refused, "no perfect maze fits, because {e.describe()}")
-      Refusal(e) => report_error(exit_refused, "refused: {e.describe()}")
-      Clash(e) => report_error(exit_refused, "refused: {e.describe()}")
+      Obstacle(e) => report_error(exit_refused, e.describe())
+      Refusal(e) => report_error(exit_refused, e.describe())
+      Clash(e) => report_error(exit_refused, e.describe())
       TooShort(e) => report_error(exit_refused, e.describe())
-      UndecidedRoute(_) => report_error(exit_refused, "the route isn't decided yet")
-      UnclearEnds(_) => report_error(exit_bad_input, "one square must be marked S and one F")
+      UndecidedRoute(e) => report_error(exit_refused, e.describe())
+      UnclearEnds(e) => report_error(exit_bad_input, e.describe())
       NoSuchGap(e) => report_error(exit_bad_input, e.describe())
-      TooManySquares(_) => report_error(exit_bad_input, "that's too many squares to number")
+      TooManySquares(e) => report_error(exit_bad_input, e.describe())
       SyntaxError(e) => report_error(exit_bad_input, e.describe())
-      SavedButNotShown(e) => report_error(
-        exit_bad_input,
-        "the sketch was saved, but couldn't be shown: {e.cause.unquoted()}",
-      )
-      io.Error(e) => report_error(exit_bad_input, "{e.unquoted()}")
+      SavedButNotShown(e) => report_error(exit_bad_input, e.describe())
+      io.Error(e) => report_error(exit_bad_input, e.unquoted())
     }
   }
 

@@ -12,7 +12,7 @@ pub fn total_line(total: Nat) -> Text {
 }
 
 pub fn no_mazes(obstacle: Obstacle) -> Text {
-  "{total_line(Nat.zero())}That's because {obstacle.describe()}.\n"
+  "{total_line(Nat.zero())}That's because {obstacle.reason()}.\n"
 }
 
 // How many openings and walls have been added to a sketch.

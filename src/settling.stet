@@ -12,8 +12,8 @@ pub type Percent = Int where 51 <= it <= 100
 pub data Clash { obstacle: Obstacle }
 
 pub fn Clash.describe(self) -> Text {
-  "the likely gaps don't fit together, so none was drawn. "
-    + "With all of them, {@obstacle.describe()}. Try a higher percent."
+  "refused: the likely gaps don't fit together, so none was drawn. "
+    + "With all of them, {@obstacle.reason()}. Try a higher percent."
 }
 
 // What an undecided gap with these counts should become.

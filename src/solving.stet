@@ -13,6 +13,12 @@ pub data Ends { start: Size, end: Size }
 
 pub type UnclearEnds {}
 
+pub fn UnclearEnds.describe(self) -> Text { "one square must be marked S and one F" }
+
+pub data UndecidedRoute {}
+
+pub fn UndecidedRoute.describe(self) -> Text { "the route isn't decided yet" }
+
 pub spec fn Ends.are_marked_on(self, paper: Drawing) -> Bool {
   is_only_one_marked(paper, @start, "S") and is_only_one_marked(paper, @end, "F")
 }

@@ -228,7 +228,10 @@ fn Tree.smaller_side(self) -> List<Size> {
   if inside.size < outside.size { inside } else { outside }
 }
 
-pub fn Obstacle.describe(self) -> Text {
+pub fn Obstacle.describe(self) -> Text { "no perfect maze fits, because {@reason()}" }
+
+// A clause that other messages use too.
+pub fn Obstacle.reason(self) -> Text {
   names = @squares.map(square => @grid.name(square))
   match @kind {
     :ring => "the openings make a loop, {names.join("-")}-{names[0]}"

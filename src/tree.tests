@@ -36,7 +36,7 @@ test "there's an obstacle just when no maze fits, and it's really there" {
 
 fn reason(lines: [Str]) -> Text {
   sketch = drawing.parse(lines.join("\n")).sketch
-  _ = fit(sketch) catch obstacle { return obstacle.describe() }
+  _ = fit(sketch) catch obstacle { return obstacle.reason() }
   "none"
 }
 
@@ -46,7 +46,7 @@ test "a reason names the squares to look at" {
   expect reason(["+---+---+", "|   |   |", "+---+ ? +", "|   ?   |", "+---+---+"])
     == "the walls cut off A1 from the other squares"
   squares: List<Size> = List.filled_by(10, i => i)
-  expect Obstacle { kind: :cut_off, squares, grid: Grid { rows: 5, columns: 5 } }.describe()
+  expect Obstacle { kind: :cut_off, squares, grid: Grid { rows: 5, columns: 5 } }.reason()
     == "the walls cut off A1, B1, C1, D1, E1, A2, B2, C2 and 2 more from the other squares"
 }
 
