@@ -2,22 +2,18 @@
 import big { Integer }
 import cli
 import io
-import random
 import system
+import ./answers
 import ./choosing { Choice, NoSuchGap, Refusal }
-import ./counting
 import ./drawing { Drawing, SyntaxError }
 import ./finishing { TooShort }
-import ./grid { Grid, Length, TooManySquares }
+import ./grid { Length, TooManySquares }
 import ./laplacian
-import ./perfect {
-  completes, has_perfect_completion, is_at_least_apart, is_decided, is_perfect,
-  is_route_in_every_maze,
-}
+import ./perfect { has_perfect_completion }
 import ./report
 import ./settling { Clash, Percent }
-import ./sketch { Sketch, State }
-import ./solving { Ends, UnclearEnds, UndecidedRoute }
+import ./sketch { Sketch }
+import ./solving { UnclearEnds, UndecidedRoute }
 import ./tree { Obstacle }
 
 // Counts the perfect mazes that fit a half-drawn sketch, and finishes it fairly.
@@ -79,35 +75,6 @@ claim before laplacian.eliminate(_) {
 claim before save_change(_, _, _) { not Stdout.write_unbuffered called }
 
 fn load(path: Path?) -> Drawing { drawing.parse(io.reader_or_stdin(path).read_all()) }
-
-fn blank(rows: Length, columns: Length) -> Text {
-  grid = Grid.of_size(rows, columns) else fail TooManySquares {}
-  Drawing { sketch: Sketch.blank(grid) }.text()
-}
-
-fn count(sketch: Sketch) -> Text {
-  // It prints this sketch's count if any maze fits, and otherwise a reason that's true.
-  claim if has_perfect_completion(sketch) {
-    any counting.count(counted) returned total {
-      counted == sketch
-        and any report.total_line(shown) returned text { shown == total and result == text }
-    }
-  } else {
-    any report.no_mazes(obstacle) returned text { result == text and obstacle.is_in(sketch) }
-  }
-
-  report.total_line(counting.count(sketch)) catch obstacle { report.no_mazes(obstacle) }
-}
-
-fn odds(paper: Drawing, options: OddsOptions) -> Text {
-  // It's only refused if no perfect maze fits, and then for a reason that's true.
-  claim fails == not has_perfect_completion(paper.sketch)
-  claim if fails obstacle { obstacle.is_in(paper.sketch) }
-
-  found = counting.odds(paper.sketch)
-  chart = report.odds_chart(paper, found)
-  if options.counts { "{chart}\n{report.counts_table(paper.sketch, found)}" } else { chart }
-}
 
 // Before anything is saved, `prepare` gets the old sketch and the new drawing. Returns its result.
 fn save_change<R: Owned>(path: Path, change: Change, prepare: pure fn(Sketch, Drawing) -> R) -> R {
@@ -181,102 +148,15 @@ fn choose(path: Path, choice: Choice) -> Text {
   paper = save_change(path, :choice(choice), (_, after) => after)
 
   // An erasure has succeeded even if there's still no maze to give odds for.
-  odds(paper, OddsOptions { counts: false }) catch obstacle { report.no_mazes(obstacle) }
+  answers.odds(paper) catch obstacle { report.no_mazes(obstacle) }
 }
 
 fn settle(path: Path, percent: Percent) -> Text {
   save_change(path, :settle(percent), (before, paper) => {
-    chart = odds(paper, OddsOptions { counts: false }) catch _ { panic("settling leaves a maze") }
+    chart = answers.odds(paper) catch _ { panic("settling leaves a maze") }
+
     "{report.drawn_line(before, paper.sketch)}\n{chart}"
   })
-}
-
-fn solve(paper: Drawing) -> Text {
-  // What's printed is the key for the route from S to F in every maze that fits.
-  claim if succeeds {
-    any report.answer_key(drawn, route) returned text {
-      result == text and identical(drawn, paper) and every ends: Ends {
-        if ends.are_marked_on(paper) {
-          is_route_in_every_maze(paper.sketch, route, ends.start, ends.end)
-        }
-      }
-    }
-  }
-
-  // It's refused for the first of these that's missing: the ends, a maze, and a decided route.
-  claim (fails UnclearEnds) == not any ends: Ends { ends.are_marked_on(paper) }
-  claim if fails Obstacle(obstacle) { obstacle.is_in(paper.sketch) }
-  claim every ends: Ends {
-    if ends.are_marked_on(paper) {
-      (fails Obstacle) == not has_perfect_completion(paper.sketch)
-        and succeeds
-          == (has_perfect_completion(paper.sketch)
-            and is_decided(paper.sketch, ends.start, ends.end))
-    }
-  }
-
-  route = solving.decided_route(paper.sketch, Ends.of_drawing(paper)) else fail UndecidedRoute {}
-  report.answer_key(paper, route)
-}
-
-fn finish(paper: Drawing, seed: Int?, at_least: Integer? = none) -> Text {
-  // What's printed is a perfect maze that keeps all that was drawn, even the doors and marks. Its
-  // route from S to F is as long as was asked for.
-  claim if succeeds {
-    any Drawing.text(drawn) returned text {
-      result == text
-        and drawn.sketch.grid == paper.sketch.grid
-        and completes(drawn.sketch.gaps, paper.sketch.gaps)
-        and is_perfect(drawn.sketch.gaps, paper.sketch.grid.rows * paper.sketch.grid.columns)
-        and drawn.keeps_doors_and_marks_of(paper)
-        and if at_least is some(least) {
-          any ends: Ends {
-            ends.are_marked_on(paper)
-              and is_at_least_apart(drawn.sketch.gaps, ends.start, ends.end, least.value())
-          }
-        }
-    }
-  }
-
-  // Unless a length is asked for, it's only refused if no perfect maze fits. That reason is true.
-  claim if at_least is none { fails == not has_perfect_completion(paper.sketch) }
-  claim if fails Obstacle(obstacle) { obstacle.is_in(paper.sketch) }
-
-  // With a length and the two ends, it's `finish_at_least` alone that finds a maze or refuses.
-  claim every ends: Ends {
-    if at_least is some(least) and ends.are_marked_on(paper) {
-      succeeds == (finishing.finish_at_least(paper.sketch, ends, least) returned _)
-        and (fails Obstacle) == not has_perfect_completion(paper.sketch)
-        and if fails TooShort(reason) {
-          any finishing.finish_at_least(sketch, tried, asked) failed TooShort(given) {
-            sketch == paper.sketch and tried == ends and asked == least and reason == given
-          }
-        }
-    }
-  }
-
-  // With a seed, nothing else is left to chance. Without one, no seed is made up.
-  claim if seed is not none { Random.below never called }
-  claim if seed is none { random.new never called }
-
-  // There are more 8 by 8 mazes than there are seeds, so making up a seed would rule most out.
-  var seeded = seed.map(number => random.new(number))
-  maze = if at_least is some(least) {
-    finishing.finish_at_least(
-      paper.sketch,
-      Ends.of_drawing(paper),
-      least,
-      n => random_below(edit seeded, n),
-    )
-  } else {
-    finishing.finish(paper.sketch, n => random_below(edit seeded, n))
-  }
-
-  Drawing { ..paper, sketch: maze }.text()
-}
-
-fn random_below(edit seeded: random.Rng?, limit: Int) -> Int {
-  if edit seeded is some(rng) { rng.below(limit) } else { Random.below(limit) }
 }
 
 // Returns what to print.
@@ -294,16 +174,16 @@ fn run(command: Command) -> Text {
   }
 
   match command {
-    :blank(rows, columns) => blank(rows, columns)
-    :count(file) => count(load(file.path()).sketch)
-    :odds(file, options) => odds(load(file.path()), options)
+    :blank(rows, columns) => answers.blank(rows, columns)
+    :count(file) => answers.count(load(file.path()).sketch)
+    :odds(file, options) => answers.odds(load(file.path()), options.counts)
     :wall(file, square, neighbor) => choose(file.path(), :gap(square, neighbor, :wall))
     :open(file, square, neighbor) => choose(file.path(), :gap(square, neighbor, :open))
     :erase(file, square, neighbor) => choose(file.path(), :gap(square, neighbor, :undecided))
     :route(file, square, squares) => choose(file.path(), :route([square] + squares))
     :settle(file, percent) => settle(file.path(), percent)
-    :solve(file) => solve(load(file.path()))
-    :finish(file, options) => finish(load(file.path()), options.seed, options.at_least)
+    :solve(file) => answers.solve(load(file.path()))
+    :finish(file, options) => answers.finish(load(file.path()), options.seed, options.at_least)
   }
 }
 

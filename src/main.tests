@@ -1,11 +1,14 @@
 // These tests run the real main on a simulated machine.
 import clock { FakeRandom }
+import random
 import server/scenarios {
   CommandResult, check_all_or_nothing, check_concurrent, main_host, read_file, run_command,
   start_command, write_file,
 }
+import ./grid { Grid }
 import ./model
 import ./paper
+import ./sketch { State }
 
 const blank_2_by_3 = """
   +---+---+---+
@@ -338,9 +341,9 @@ fn clash(reason: Str) -> Text {
 
 // Each gap is open in three of the four mazes.
 test "likely openings that make a loop together are refused, and none is saved" with scenarios {
-  with_sketch(blank(2, 2), () => {
+  with_sketch(answers.blank(2, 2), () => {
     expect_error("settle sketch 75", 1, clash("the openings make a loop, A1-A2-B2-B1-A1"))
-    expect read_file("sketch") == blank(2, 2)
+    expect read_file("sketch") == answers.blank(2, 2)
     expect run_command("settle sketch 76").stdout.starts_with("Drew 0 openings and 0 walls.\n\n")
   })
 }
@@ -560,7 +563,7 @@ test "finish opens every gap that's the only way through" with scenarios {
 }
 
 test "only a seed repeats a maze" with scenarios {
-  with_sketch(blank(8, 8), () => {
+  with_sketch(answers.blank(8, 8), () => {
     expect run_command("finish sketch --seed 7") == run_command("finish sketch --seed 7")
     expect run_command("finish sketch --seed 7") != run_command("finish sketch --seed 8")
     expect run_command("finish sketch") != run_command("finish sketch")
@@ -578,7 +581,7 @@ test "a seed goes on giving the same maze" with scenarios {
     +---+---+---+---+---+
 
     """
-  with_sketch(blank(3, 5), () => {
+  with_sketch(answers.blank(3, 5), () => {
     expect run_command("finish sketch --seed 2027") == CommandResult { stdout }
   })
 }
@@ -786,11 +789,13 @@ test "settle only blames the paper for what's on it, and otherwise blames the li
 
 // finishing.tests shows that a fair source of chance gives a fair maze. These two tests show that
 // main passes on a fair source, untouched.
-fn blank_drawing(rows: Length, columns: Length) -> Drawing { drawing.parse(blank(rows, columns)) }
+fn blank_drawing(rows: Length, columns: Length) -> Drawing {
+  drawing.parse(answers.blank(rows, columns))
+}
 
 test "without a seed, every draw is the system's own" with Random = FakeRandom.new() {
   drawn = blank_drawing(8, 8)
-  printed = finish(drawn, none)
+  printed = answers.finish(drawn, none)
   calls = Random.below.calls
   var asked = 0
   maze = finishing.finish(drawn.sketch, limit => {
@@ -841,7 +846,7 @@ test "with a seed, --at-least prints the first long maze that one generator give
 
 test "without one, it's the first that the system's draws give" with Random = FakeRandom.new() {
   drawn = marked_drawing(5, 5)
-  printed = finish(drawn, none, Integer.from_int(15))
+  printed = answers.finish(drawn, none, Integer.from_int(15))
   calls = Random.below.calls
   var asked = 0
   expected = first_long_picture(drawn, 15, limit => {
