@@ -8,7 +8,8 @@ import server/scenarios {
 import ./grid { Grid }
 import ./model
 import ./paper
-import ./sketch { State }
+import ./report
+import ./sketch { Sketch, State }
 
 const blank_2_by_3 = """
   +---+---+---+
