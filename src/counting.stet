@@ -1,8 +1,8 @@
 // How many perfect mazes fit a sketch.
 import big { Nat }
+import ./gap_graph { GapGraph }
 import ./laplacian
 import ./perfect { has_perfect_completion }
-import ./rooms { Rooms }
 import ./sketch { Sketch }
 
 // If no maze fits, this fails with the Obstacle that says why.
@@ -10,7 +10,7 @@ pub fn count(sketch: Sketch) -> Nat {
   claim fails == not has_perfect_completion(sketch)
   claim if fails obstacle { obstacle.is_in(sketch) }
 
-  laplacian.eliminate(Rooms.of_sketch(sketch)).tree_count()
+  laplacian.eliminate(GapGraph.of_sketch(sketch)).tree_count()
 }
 
 // In how many of the mazes a gap is open, and in how many it's a wall.
@@ -41,19 +41,19 @@ pub fn odds(sketch: Sketch) -> Odds {
       == result.total.value() * (sketch.grid.rows * sketch.grid.columns - 1)
   }
 
-  rooms = Rooms.of_sketch(sketch)
-  elimination = laplacian.eliminate(rooms)
+  graph = GapGraph.of_sketch(sketch)
+  elimination = laplacian.eliminate(graph)
   total = elimination.tree_count()
 
-  // An undecided gap that isn't a link is inside a room, where opening it would make a loop.
+  // An undecided gap that isn't an edge is inside a room, where opening it would make a loop.
   var open_counts = sketch.gaps.map(gap => if gap.state == :open { total } else { Nat.zero() })
-  for i, trees in elimination.tree_counts_using(rooms.links) {
+  for i, trees in elimination.tree_counts_using(graph.edges) {
     invariant open_counts.size == sketch.gaps.size and every index, gap in sketch.gaps {
       gap.state == :undecided
         or open_counts[index] == if gap.state == :open { total } else { Nat.zero() }
     }
 
-    open_counts[rooms.links[i].gap_index] = trees
+    open_counts[graph.edges[i].gap_index] = trees
   }
 
   var splits = List<Split>(), openings = Nat.zero()

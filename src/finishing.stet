@@ -1,10 +1,10 @@
 // Picks one of the mazes that fit a sketch, each as likely as any other.
 import big { Integer }
+import ./gap_graph { Edge, GapGraph, hub }
 import ./perfect {
   Route, completes, has_exactly_one_route, has_perfect_completion, is_at_least_apart, is_perfect,
   is_route, is_route_in_every_maze, is_route_in_some_maze,
 }
-import ./rooms { Link, Rooms }
 import ./sketch { Sketch }
 import ./solving { Ends }
 import ./tree { Obstacle }
@@ -31,17 +31,17 @@ pub fn finish(sketch: Sketch, random_below: fn(Int) -> Int) -> Sketch {
   claim fails == not has_perfect_completion(sketch)
   claim if fails obstacle { obstacle.is_in(sketch) }
 
-  pick(sketch, Rooms.of_sketch(sketch), random_below)
+  pick(GapGraph.of_sketch(sketch), random_below)
 }
 
-// The rooms have to be the sketch's own.
-fn pick(sketch: Sketch, rooms: Rooms, random_below: fn(Int) -> Int) -> Sketch {
-  links = random_spanning_tree(rooms, random_below)
-  chosen = Set.of(links.map(link => sketch.gaps[link.gap_index]))
+fn pick(graph: GapGraph, random_below: fn(Int) -> Int) -> Sketch {
+  sketch = graph.sketch
+  edges = random_spanning_tree(graph, random_below)
+  chosen = Set.of(edges.map(edge => sketch.gaps[edge.gap_index]))
   maze = sketch.completed(gap => chosen.has(gap))
 
   // Nothing is left to decide, so this only checks the maze, and gives it back.
-  tree.fit(maze) catch _ { panic("a spanning tree of the rooms makes a perfect maze") }
+  tree.fit(maze) catch _ { panic("a spanning tree of the graph makes a perfect maze") }
 }
 
 // Picks a maze whose route has at least this many squares, or fails with an Obstacle or TooShort.
@@ -79,13 +79,13 @@ pub fn finish_at_least(
     fail TooShort.decided(route.size)
   }
 
-  rooms = Rooms.of_sketch(sketch)
+  graph = GapGraph.of_sketch(sketch)
   var longest: Size = 0
   for tries in 0..most_tries {
     invariant pick.calls.size == tries and (tries == 0 or longest < least.value())
     invariant tries > 0 or longest == 0
 
-    maze = pick(sketch, rooms, random_below)
+    maze = pick(graph, random_below)
     length = route_length(maze, ends)
     if not is_short(length, least) { return maze }
     longest = max(longest, length)
@@ -94,9 +94,10 @@ pub fn finish_at_least(
   fail TooShort.gave_up(longest)
 }
 
+// `tree.route` gives the route in some maze that fits. A finished maze is the only one that fits
+// itself, so that's its own route.
 fn route_length(maze: Sketch, ends: Ends) -> Size {
-  proved require completes(maze.gaps, maze.gaps)
-    and is_perfect(maze.gaps, maze.grid.rows * maze.grid.columns)
+  proved require maze.is_finished() and is_perfect(maze.gaps, maze.grid.rows * maze.grid.columns)
   claim succeeds and every other: Route {
     if is_route(maze.gaps, other.squares, ends.start, ends.end) { other.squares.size == result }
   }
@@ -118,29 +119,29 @@ pub fn TooShort.describe(self) -> Text {
 
 // Wilson's algorithm. The better-known ways to make a maze, such as a depth-first search or
 // opening gaps in a shuffled order, favor some mazes over others.
-fn random_spanning_tree(rooms: Rooms, random_below: fn(Int) -> Int) -> List<Link> {
-  var links_at = List.filled(rooms.count, List<Link>())
-  for link in rooms.links {
-    links_at[link.low].push(link)
-    links_at[link.high].push(link)
+fn random_spanning_tree(graph: GapGraph, random_below: fn(Int) -> Int) -> List<Edge> {
+  var edges_at = List.filled(graph.node_count, List<Edge>())
+  for edge in graph.edges {
+    edges_at[edge.low].push(edge)
+    edges_at[edge.high].push(edge)
   }
 
-  var chosen = List<Link>(), last_exits = List.filled(rooms.count, 0)
-  var is_joined = List.filled_by(rooms.count, room => room == 0)
-  for start in 0..rooms.count {
-    // Wander until the tree is met. Keeping only the last exit from each room erases the loops.
-    var room = start
-    while not is_joined[room] {
-      last_exits[room] = random_below(links_at[room].size)
-      room = links_at[room][last_exits[room]].other_end(room)
+  var chosen = List<Edge>(), last_exits = List.filled(graph.node_count, 0)
+  var is_joined = List.filled_by(graph.node_count, node => node == hub)
+  for start in 0..graph.node_count {
+    // Wander until the tree is met. Keeping only the last exit from each node erases the loops.
+    var node = start
+    while not is_joined[node] {
+      last_exits[node] = random_below(edges_at[node].size)
+      node = edges_at[node][last_exits[node]].other_end(node)
     }
 
-    room = start
-    while not is_joined[room] {
-      link = links_at[room][last_exits[room]]
-      chosen.push(link)
-      is_joined[room] = true
-      room = link.other_end(room)
+    node = start
+    while not is_joined[node] {
+      edge = edges_at[node][last_exits[node]]
+      chosen.push(edge)
+      is_joined[node] = true
+      node = edge.other_end(node)
     }
   }
 

@@ -12,8 +12,8 @@ test "if only one maze fits, counting takes at most one entry for each room" (
 ) {
   var rng = random.new(seed)
   sketch = model.with_one_maze(Grid { rows, columns }, rng.below(rows * columns), edit rng)
-  rooms = Rooms.of_sketch(sketch)
-  elimination = eliminate(rooms)
+  graph = GapGraph.of_sketch(sketch)
+  elimination = eliminate(graph)
   expect elimination.tree_count().to_u64() == 1
-  expect elimination.rows.sum(row => row.size) <= rooms.count
+  expect elimination.rows.sum(row => row.size) <= graph.node_count
 }

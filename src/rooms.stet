@@ -1,37 +1,21 @@
-// Squares that are joined by openings make a room. A perfect completion opens just enough
-// undecided gaps to join all the rooms, so the completions are the spanning trees of this graph.
+// Squares that are joined by openings make a room.
 import graph
-import ./blocks
 import ./grid { Grid }
 import ./sketch { Sketch }
-import ./tree
 
-// An undecided gap between two different rooms. Two rooms may have several.
-pub data Link { gap_index: Size, low: Size, high: Size } where low < high
+// Rooms are numbered from 0. `room_of` has the number of each square's room.
+pub type Rooms { pub readonly count: Size, pub readonly room_of: List<Size> }
 
-pub fn Link.other_end(self, room: Size) -> Size {
-  if room == @low { @high } else { @low }
-}
-
-// The links always connect all the rooms. They're rearranged, with the same spanning trees, so that
-// parts of the sketch that only meet at one room or one link all meet at room 0 instead. Walks stop
-// there and elimination leaves it out, so neither does any work between those parts.
-pub type Rooms { pub readonly count: Size, pub readonly links: List<Link> }
-
-// Fails with an Obstacle if no maze fits the sketch.
 pub fn Rooms.of_sketch(sketch: Sketch) -> Rooms {
-  claim if succeeds {
-    every link in result.links { sketch.gaps.get(link.gap_index)?.state == :undecided }
-  }
-
-  _ = tree.fit(sketch)
-
-  grid = sketch.grid
   var joined = graph.UnionFind.new()
   for gap in sketch.gaps {
     if gap.state == :open { _ = joined.union(gap.first, gap.second) }
   }
 
+  number_rooms(sketch.grid, edit joined)
+}
+
+fn number_rooms(grid: Grid, edit joined: graph.UnionFind) -> Rooms {
   var numbers = Map<Size, Size>()
   for square in sweep(grid) {
     room = joined.find(square)
@@ -42,23 +26,7 @@ pub fn Rooms.of_sketch(sketch: Sketch) -> Rooms {
     numbers.get(joined.find(square)) else panic("the sweep meets every square")
   })
 
-  var gap_indexes = List<Size>(), ends = List<(Int, Int)>()
-  for gap_index, gap in sketch.gaps {
-    invariant every index in gap_indexes { sketch.gaps.get(index)?.state == :undecided }
-
-    (a, b) = (room_of[gap.first], room_of[gap.second])
-    if gap.state == :undecided and a != b {
-      gap_indexes.push(gap_index)
-      ends.push((a, b))
-    }
-  }
-
-  var links = List<Link>()
-  for i, (a, b) in blocks.join_at_hubs(numbers.size, ends) {
-    links.push(Link { gap_index: gap_indexes[i], low: min(a, b), high: max(a, b) })
-  }
-
-  Rooms { count: numbers.size, links }
+  Rooms { count: numbers.size, room_of }
 }
 
 // Every square, by rows or by columns, whichever are shorter. Numbering the rooms in this order
