@@ -5,7 +5,7 @@
 //     + ? +   +
 //     |   | F
 //     +---+---+
-part parsing
+part charting, parsing
 
 import ./grid { Grid, column_name }
 import ./sketch { Sketch, State }
@@ -121,62 +121,3 @@ fn join_lines(lines: [Text]) -> Text { lines.map(line => "{line.trim_end()}\n").
 pub fn Drawing.text(self) -> Text {
   join_lines(draw(@sketch.grid, position => @text_at(position)))
 }
-
-// A wider picture, with the names of the rows and columns, and a label in each undecided gap.
-// `labels` has up to three characters for each of the sketch's gaps. A route is shown by stars, in
-// its gaps and its unmarked squares.
-pub fn Drawing.chart(self, labels: [Text], route: [Size] = []) -> Text {
-  require labels.size == @sketch.gaps.size
-
-  grid = @sketch.grid
-
-  // A mark that reaches the side of its square would run into a label, making "7" and "5%" "75%".
-  is_crowded = @marks.any((_, mark) => not mark.starts_with(" ") or not mark.ends_with(" "))
-  padding = if is_crowded { 1 } else { 0 }
-  on_route = positions_along(grid, route)
-  picture = draw(grid, position => {
-    is_undecided = piece_at(grid, position) == :gap and @state_at(position) == :undecided
-    text = if on_route.has(position) {
-      @marks.get(position) else "*"
-    } else if is_undecided {
-      labels[gap_at(@sketch, position)]
-    } else {
-      @text_at(position)
-    }
-
-    centered(text, if position.is_wide() { padding } else { 0 })
-  })
-
-  margin = "{grid.rows}".size
-  letters = List.filled_by(grid.columns, column => {
-    centered(column_name(column), padding).pad_start(6 + 2 * padding)
-  })
-
-  var lines: List<Text> = [" ".repeat(margin) + letters.join("")]
-  for down, line in picture {
-    number = if down % 2 == 1 { "{down / 2 + 1}" } else { "" }
-    lines.push(number.pad_start(margin) + extend_walls_to_corners(line))
-  }
-
-  join_lines(lines)
-}
-
-// The positions of a route's squares, and of the gaps between them.
-fn positions_along(grid: Grid, route: [Size]) -> Set<Position> {
-  squares = route.map(square => position_of(grid, square))
-  var positions = Set.of(squares)
-  for i in 1..squares.size {
-    (a, b) = (squares[i - 1], squares[i])
-    positions.add(Position { down: (a.down + b.down) / 2, across: (a.across + b.across) / 2 })
-  }
-
-  positions
-}
-
-// Makes the text three characters wide, with `padding` more on each side, which a wall fills.
-fn centered(text: Str, padding: Size) -> Text {
-  side = (if text == "---" { "-" } else { " " }).repeat(padding)
-  "{side}{text.pad_start(2).pad_end(3)}{side}"
-}
-
-fn extend_walls_to_corners(line: Str) -> Text { line.replace("- +", "--+").replace("+ -", "+--") }

@@ -26,7 +26,7 @@ fn gap_count(sketch: Sketch, state: State) -> Int { sketch.gaps.count(gap => gap
 
 // The sketch with each undecided gap's chance of being open, and then the total.
 pub fn odds_chart(drawing: Drawing, odds: Odds) -> Text {
-  chart = drawing.chart(odds.splits.map(split => chance_label(split)))
+  chart = drawing.chart_with_labels(odds.splits.map(split => chance_label(split)))
   legend = if drawing.sketch.is_finished() {
     ""
   } else {
@@ -38,7 +38,7 @@ pub fn odds_chart(drawing: Drawing, odds: Odds) -> Text {
 
 // The sketch with the route starred, and then the route's length and its squares.
 pub fn answer_key(drawing: Drawing, route: [Size]) -> Text {
-  chart = drawing.chart(drawing.sketch.gaps.map(_ => Text("?")), route)
+  chart = drawing.chart_with_route(route)
   names = route.map(square => drawing.sketch.grid.name(square))
   "{chart}\nThe route from S to F has {route.size.with_commas()} squares.\n{names.join(" ")}\n"
 }

@@ -157,8 +157,9 @@ test "the key has a star at each step of the route, and is otherwise the sketch 
   sketch = model.half_drawn(Grid { rows, columns }, rows * columns, edit rng)
   drawn = paper.with_doors_and_marks(sketch, edit rng)
   route = model.route(tree.fit(sketch), rng.below(rows * columns), rng.below(rows * columns))
-  var expected =
-    drawn.chart(sketch.gaps.map(_ => Text("?"))).lines().map(line => line.pad_end(100).into_bytes())
+  var expected = drawn.chart_with_labels(sketch.gaps.map(_ => Text("?")))
+    .lines()
+    .map(line => line.pad_end(100).into_bytes())
   left = expected[1].find('+') else panic("the top wall has corners")
   step = (expected[1].trim().size - 1) / (2 * columns)
   for i, a in route {
