@@ -2,10 +2,11 @@ import random
 import ./grid { Grid }
 import ./model
 import ./paper
+import ./samples
 
 test "a choice is refused just when it leaves no maze, and otherwise changes only its gap" {
   state = each(State.wall, State.open)
-  for sketch in model.sketches() {
+  for sketch in samples.sketches() {
     mazes = model.completions(sketch)
     for index, gap in sketch.gaps {
       if gap.state != :undecided { continue }
@@ -61,7 +62,7 @@ fn random_corners(grid: Grid, edit rng: random.Rng) -> List<Int> {
 
 test "a route is accepted just when one maze has all of it, and then opens only its own gaps" {
   var rng = random.new(12)
-  for sketch in model.sketches().filter(sketch => not sketch.gaps.is_empty()) {
+  for sketch in samples.sketches().filter(sketch => not sketch.gaps.is_empty()) {
     mazes = model.completions(sketch)
     for _ in 0..8 {
       expect_route(sketch, mazes, random_corners(sketch.grid, edit rng))

@@ -1,13 +1,14 @@
 import random
 import ./grid { Grid }
 import ./model
+import ./samples { MediumLength }
 import ./sketch { State }
 import ./tallying
 
 fn nat(number: Int) -> Nat { Nat.from_u64(u64(number)) }
 
 test "the count is what trying every completion finds" {
-  for sketch in model.sketches() {
+  for sketch in samples.sketches() {
     total = count(sketch) catch _ { Nat.zero() }
     expect total == nat(model.completions(sketch).size)
   }
@@ -27,7 +28,7 @@ test "blank sketches have their published counts" {
 }
 
 test "each gap's counts are what trying every completion finds" {
-  for sketch in model.sketches() {
+  for sketch in samples.sketches() {
     mazes = model.completions(sketch)
     found = odds(sketch) catch _ {
       expect mazes.is_empty()
@@ -52,18 +53,18 @@ fn count_with(sketch: Sketch, index: Size, state: State) -> Nat {
   count(deciding(sketch, index, state) else return Nat.zero()) catch _ { Nat.zero() }
 }
 
-test "on sketches too large for that, they're the counts after deciding the gap each way" {
+test "in a larger sketch, a gap's counts are the totals after deciding it each way" {
   var rng = random.new(2)
   grid = each(Grid { rows: 9, columns: 7 }, Grid { rows: 6, columns: 11 })
-  sketch = model.half_drawn(grid, each(40, 80, 105), edit rng)
+  sketch = samples.half_drawn(grid, each(40, 80, 105), edit rng)
   for index, split in odds(sketch).splits {
     expect split.open == count_with(sketch, index, :open)
     expect split.closed == count_with(sketch, index, :wall)
   }
 }
 
-test "the two other ways to count agree with trying every completion" {
-  for sketch in model.sketches() {
+test "the sweep and the plain determinant agree with trying every completion" {
+  for sketch in samples.sketches() {
     total = model.completions(sketch).size
     expect tallying.count_by_sweeping(sketch) == nat(total)
     expect tallying.count_modulo_prime(sketch) == total
@@ -74,15 +75,13 @@ fn swept(sketch: Sketch?) -> Nat {
   sketch.map(s => tallying.count_by_sweeping(s)) else Nat.zero()
 }
 
-type MediumLength = Int where 6 <= it <= 9
-
 test "past 5 by 5, a half-drawn sketch's total is what a sweep finds" (
   rows: MediumLength,
   columns: MediumLength,
   seed: Int,
 ) {
   var rng = random.new(seed)
-  sketch = model.half_drawn(Grid { rows, columns }, rows * columns, edit rng)
+  sketch = samples.half_drawn(Grid { rows, columns }, rows * columns, edit rng)
   expect count(sketch) == swept(sketch)
 }
 
@@ -90,7 +89,7 @@ test "past 5 by 5, a half-drawn sketch's total is what a sweep finds" (
 test "each gap's open count and closed count are what two separate sweeps find" {
   var rng = random.new(8)
   (rows, columns, undecided) = each((7, 7, 55), (6, 9, 50), (10, 6, 52), (22, 3, 100))
-  sketch = model.half_drawn(Grid { rows, columns }, undecided, edit rng)
+  sketch = samples.half_drawn(Grid { rows, columns }, undecided, edit rng)
   found = odds(sketch)
   expect found.total == swept(sketch)
   if rows == 22 { expect found.total.bit_length() > 64 }
@@ -108,7 +107,7 @@ fn agrees_modulo_prime(number: Nat, sketch: Sketch?) -> Bool {
 test "on a page of squares, the counts agree with a plain determinant, modulo a prime" {
   var rng = random.new(9)
   (rows, columns, undecided) = each((30, 30, 1100), (14, 40, 900), (40, 14, 500))
-  sketch = model.half_drawn(Grid { rows, columns }, undecided, edit rng)
+  sketch = samples.half_drawn(Grid { rows, columns }, undecided, edit rng)
   found = odds(sketch)
   expect found.total == count(sketch) and agrees_modulo_prime(found.total, sketch)
   for _ in 0..8 {

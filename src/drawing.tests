@@ -1,7 +1,7 @@
 import random
 import sim
-import ./model
 import ./paper
+import ./samples { LongLength, SmallLength }
 
 const sample_text = """
   +   +---+
@@ -28,7 +28,7 @@ test "walls, openings, undecided gaps, doors and marks are all drawn" {
   expect sample().text() == sample_text
 }
 
-test "they're all read back, however an editor has saved the file" {
+test "a drawing is read back whole, however an editor has saved the file" {
   text = each(
     Text(sample_text),
     Text(sample_text.trim_end()),
@@ -38,18 +38,16 @@ test "they're all read back, however an editor has saved the file" {
   expect parse(text) == sample()
 }
 
-type SmallLength = Int where 1 <= it <= 5
-
 test "any sketch is drawn as on paper, and reads back with its doors and marks" (
   rows: SmallLength,
   columns: SmallLength,
-  states: [State; 40],
+  states: [State; 60],
   seed: Int,
 ) {
   var sketch = Sketch.blank(Grid { rows, columns })
   for index in 0..sketch.gaps.size { sketch.set(index, states[index]) }
   var rng = random.new(seed)
-  for drawing in [Drawing { sketch }, paper.with_doors_and_marks(sketch, edit rng)] {
+  for drawing in [Drawing { sketch }, samples.with_doors_and_marks(sketch, edit rng)] {
     expect drawing.text() == paper.picture(drawing)
     expect parse(drawing.text()) == drawing
   }
@@ -108,8 +106,8 @@ test "the first line that's out of place is the one reported, however many follo
   seed: Int,
 ) {
   var rng = random.new(seed)
-  sketch = model.half_drawn(Grid { rows, columns }, rows * columns, edit rng)
-  text = paper.picture(paper.with_doors_and_marks(sketch, edit rng))
+  sketch = samples.half_drawn(Grid { rows, columns }, rows * columns, edit rng)
+  text = paper.picture(samples.with_doors_and_marks(sketch, edit rng))
   lines = text.lines()
   for good in 1..=lines.size {
     // The next line is a repeat, a stray one, or the one after it.
@@ -137,8 +135,6 @@ test "a long top wall over blank lines is refused without taking much memory" {
   expect wrong_line(text) == 3
   expect bytes_to_parse(text) < 1_000_000
 }
-
-type LongLength = Int where 100 <= it <= 200
 
 test "reading takes memory in proportion to the text, wherever it stops being a sketch" (
   rows: LongLength,

@@ -2,10 +2,11 @@ import random
 import ./counting
 import ./grid { Grid }
 import ./model
+import ./samples { LargeLength }
 
 test "a finished maze is one of the sketch's perfect completions, if it has any" {
   var rng = random.new(3)
-  for sketch in model.sketches() {
+  for sketch in samples.sketches() {
     mazes = model.completions(sketch)
     maze = finish(sketch, n => rng.below(n)) catch _ {
       expect mazes.is_empty()
@@ -18,13 +19,13 @@ test "a finished maze is one of the sketch's perfect completions, if it has any"
 
 test "a larger maze is perfect, and keeps what was drawn" {
   var rng = random.new(4)
-  sketch = model.half_drawn(Grid { rows: 8, columns: 9 }, each(0, 60, 127), edit rng)
+  sketch = samples.half_drawn(Grid { rows: 8, columns: 9 }, each(0, 60, 127), edit rng)
   maze = finish(sketch, n => rng.below(n))
   expect maze.is_finished() and model.is_perfect(maze)
   for index, gap in sketch.gaps { expect gap.state == :undecided or maze.gaps[index] == gap }
 }
 
-// The second sketch has rooms with two links between them, which have to count twice.
+// The second sketch has rooms with two gaps between them, which have to count twice.
 test "no maze is favored" {
   var sketch = Sketch.blank(Grid { rows: 3, columns: 3 }), rng = random.new(5)
   if each(false, true) {
@@ -102,18 +103,18 @@ fn expect_exactly_fair(sketch: Sketch, loop_steps: Int) {
 }
 
 test "in every small sketch, each maze has exactly the same chance" {
-  for sketch in model.small_sketches() { expect_exactly_fair(sketch, 2) }
+  for sketch in samples.small_sketches() { expect_exactly_fair(sketch, 2) }
 }
 
-test "that still holds when a walk goes round a longer loop" {
+test "each maze has exactly the same chance when a walk goes round a longer loop" {
   expect_exactly_fair(Sketch.blank(Grid { rows: 2, columns: 3 }), 6)
   var rng = random.new(7)
   for _ in 0..10 {
-    expect_exactly_fair(model.half_drawn(Grid { rows: 4, columns: 4 }, 7, edit rng), 3)
+    expect_exactly_fair(samples.half_drawn(Grid { rows: 4, columns: 4 }, 7, edit rng), 3)
   }
 }
 
-test "that still holds for rooms with many links" {
+test "each maze has exactly the same chance when two rooms have many gaps between them" {
   (rows, columns) = each((2, 10), (3, 5))
   var sketch = Sketch.blank(Grid { rows, columns })
   for row in 0..rows {
@@ -123,7 +124,7 @@ test "that still holds for rooms with many links" {
   expect_exactly_fair(sketch, 2)
 }
 
-test "that still holds for two loops that share a square, or have one gap between them" {
+test "each maze has exactly the same chance when two loops meet at one square or one gap" {
   var eight = Sketch.blank(Grid { rows: 3, columns: 3 })
   for index in [eight.gap_below(0, 2), eight.gap_below(1, 0)] { eight.set(index, :wall) }
   expect_exactly_fair(eight, 2)
@@ -135,7 +136,7 @@ test "that still holds for two loops that share a square, or have one gap betwee
 
 test "in a larger sketch, each gap is opened as often as its odds say" {
   var rng = random.new(10)
-  sketch = model.half_drawn(Grid { rows: 8, columns: 9 }, 90, edit rng)
+  sketch = samples.half_drawn(Grid { rows: 8, columns: 9 }, 90, edit rng)
   mazes = List.filled_by(2000, _ => finish(sketch, n => rng.below(n)))
   found = counting.odds(sketch)
   for index, split in found.splits {
@@ -187,47 +188,27 @@ fn draws_to_finish(sketch: Sketch, edit rng: random.Rng) -> Int {
   draws
 }
 
-type Side = Int where 1 <= it <= 20
-
 test "if only one maze fits, finishing takes at most one draw for each square" (
-  rows: Side,
-  columns: Side,
+  rows: LargeLength,
+  columns: LargeLength,
   seed: Int,
 ) {
   var rng = random.new(seed)
-  sketch = model.with_one_maze(Grid { rows, columns }, rng.below(rows * columns), edit rng)
+  sketch = samples.with_one_maze(Grid { rows, columns }, rng.below(rows * columns), edit rng)
   expect draws_to_finish(sketch, edit rng) <= rows * columns
 }
 
-// Puts the parts one under another, with a wall between each two that has one way through it.
-fn stacked(parts: [Sketch], edit rng: random.Rng) -> Sketch {
-  columns = parts[0].grid.columns
-  var sketch = Sketch.blank(Grid { rows: parts.sum(part => part.grid.rows), columns }), top = 0
-  for part in parts {
-    if top > 0 {
-      for column in 0..columns { sketch.set(sketch.gap_below(top - 1, column), :wall) }
-      way_through = sketch.gap_below(top - 1, rng.below(columns))
-      sketch.set(way_through, if rng.chance(0.5) { :open } else { :undecided })
-    }
-
-    for index, gap in part.gaps { sketch.set(sketch.gap_right_of(top, 0) + index, gap.state) }
-    top += part.grid.rows
-  }
-
-  sketch
-}
-
 test "parts with one way between them take about as long to finish together as apart" (
-  columns: Side,
+  columns: LargeLength,
   seed: Int,
 ) {
   var rng = random.new(seed)
   parts = List.filled_by(40, _ => {
     grid = Grid { rows: rng.between(1, 4), columns }
-    model.half_drawn(grid, rng.below(Sketch.blank(grid).gaps.size + 1), edit rng)
+    samples.half_drawn(grid, rng.below(Sketch.blank(grid).gaps.size + 1), edit rng)
   })
 
-  whole = stacked(parts, edit rng)
+  whole = samples.stacked(parts, edit rng)
   var together = 0, apart = 0
   for _ in 0..20 {
     together += draws_to_finish(whole, edit rng)

@@ -1,17 +1,15 @@
 import random
 import ./grid { Grid }
-import ./model
-
-type Side = Int where 1 <= it <= 20
+import ./samples { LargeLength }
 
 // The work of counting, and of finding odds, grows with the entries that elimination fills in.
 test "if only one maze fits, counting takes at most one entry for each room" (
-  rows: Side,
-  columns: Side,
+  rows: LargeLength,
+  columns: LargeLength,
   seed: Int,
 ) {
   var rng = random.new(seed)
-  sketch = model.with_one_maze(Grid { rows, columns }, rng.below(rows * columns), edit rng)
+  sketch = samples.with_one_maze(Grid { rows, columns }, rng.below(rows * columns), edit rng)
   graph = GapGraph.of_sketch(sketch)
   elimination = eliminate(graph)
   expect elimination.tree_count().to_u64() == 1

@@ -9,6 +9,7 @@ import ./grid { Grid }
 import ./model
 import ./paper
 import ./report
+import ./samples { SmallLength }
 import ./sketch { Sketch, State }
 
 const blank_2_by_3 = """
@@ -679,20 +680,13 @@ test "an erasure succeeds even if no maze fits yet" with scenarios {
   })
 }
 
-type SmallLength = Int where 1 <= it <= 6
-
-// Some maze fits it, and it has doors, marks and up to six undecided gaps.
-fn random_drawing(rows: SmallLength, columns: SmallLength, edit rng: random.Rng) -> Drawing {
-  paper.with_doors_and_marks(model.half_drawn(Grid { rows, columns }, 6, edit rng), edit rng)
-}
-
 test "finish changes nothing on the paper but its undecided gaps" (
   rows: SmallLength,
   columns: SmallLength,
   seed: Int,
 ) with scenarios {
   var rng = random.new(seed)
-  drawn = random_drawing(rows, columns, edit rng)
+  drawn = samples.random_drawing(rows, columns, edit rng)
   expected = model.completions(drawn.sketch).map(maze => {
     CommandResult { stdout: paper.picture(Drawing { ..drawn, sketch: maze }) }
   })
@@ -717,7 +711,7 @@ test "a choice changes nothing on the paper but its gap, and a refused one not e
   seed: Int,
 ) with scenarios {
   var rng = random.new(seed)
-  var drawn = random_drawing(rows, columns, edit rng)
+  var drawn = samples.random_drawing(rows, columns, edit rng)
   if drawn.sketch.gaps.is_empty() { return }
   with_sketch(paper.picture(drawn), () => {
     for command in edits {
@@ -742,7 +736,7 @@ test "settle changes nothing on the paper but its likely gaps, and if refused no
   seed: Int,
 ) with scenarios {
   var rng = random.new(seed)
-  drawn = random_drawing(rows, columns, edit rng)
+  drawn = samples.random_drawing(rows, columns, edit rng)
   mazes = model.completions(drawn.sketch)
   settled = model.settled(drawn.sketch, mazes, percent)
   with_sketch(paper.picture(drawn), () => {
@@ -770,7 +764,7 @@ test "settle only blames the paper for what's on it, and otherwise blames the li
   var rng = random.new(16), clashes = 0, misfits = 0
   with_sketch("", () => {
     for _ in 0..100 {
-      sketch = model.half_drawn(Grid { rows: 3, columns: rng.between(2, 4) }, 7, edit rng)
+      sketch = samples.half_drawn(Grid { rows: 3, columns: rng.between(2, 4) }, 7, edit rng)
       drawn = model.changed(sketch, rng.below(sketch.gaps.size), State.all[rng.below(3)])
       percent = rng.between(51, 70)
       write_file("sketch", paper.picture(Drawing { sketch: drawn }))
@@ -790,12 +784,9 @@ test "settle only blames the paper for what's on it, and otherwise blames the li
 
 // finishing.tests shows that a fair source of chance gives a fair maze. These two tests show that
 // main passes on a fair source, untouched.
-fn blank_drawing(rows: Length, columns: Length) -> Drawing {
-  drawing.parse(answers.blank(rows, columns))
-}
 
 test "without a seed, every draw is the system's own" with Random = FakeRandom.new() {
-  drawn = blank_drawing(8, 8)
+  drawn = samples.blank_drawing(8, 8)
   printed = answers.finish(drawn, none)
   calls = Random.below.calls
   var asked = 0
@@ -809,21 +800,13 @@ test "without a seed, every draw is the system's own" with Random = FakeRandom.n
 }
 
 test "with a seed, every draw is the next from one generator" (seed: Int) with scenarios {
-  drawn = blank_drawing(5, 5)
+  drawn = samples.blank_drawing(5, 5)
   var rng = random.new(seed)
   maze = finishing.finish(drawn.sketch, limit => rng.below(limit))
   with_sketch(paper.picture(drawn), () => {
     expect run_command("finish sketch --seed={seed}")
       == CommandResult { stdout: paper.picture(Drawing { sketch: maze }) }
   })
-}
-
-// Its route is from corner to corner.
-fn marked_drawing(rows: Length, columns: Length) -> Drawing {
-  var drawn = blank_drawing(rows, columns)
-  drawn.marks[drawing.Position { down: 1, across: 1 }] = " S "
-  drawn.marks[drawing.Position { down: 2 * rows - 1, across: 2 * columns - 1 }] = " F "
-  drawn
 }
 
 fn first_long_picture(drawn: Drawing, least: Int, random_below: fn(Int) -> Int) -> Text {
@@ -837,7 +820,7 @@ fn first_long_picture(drawn: Drawing, least: Int, random_below: fn(Int) -> Int) 
 
 test "with a seed, --at-least prints the first long maze that one generator gives" (seed: Int)
     with scenarios {
-  drawn = marked_drawing(5, 5)
+  drawn = samples.marked_drawing(5, 5)
   var rng = random.new(seed)
   stdout = first_long_picture(drawn, 15, limit => rng.below(limit))
   with_sketch(paper.picture(drawn), () => {
@@ -846,7 +829,7 @@ test "with a seed, --at-least prints the first long maze that one generator give
 }
 
 test "without one, it's the first that the system's draws give" with Random = FakeRandom.new() {
-  drawn = marked_drawing(5, 5)
+  drawn = samples.marked_drawing(5, 5)
   printed = answers.finish(drawn, none, Integer.from_int(15))
   calls = Random.below.calls
   var asked = 0

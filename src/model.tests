@@ -1,8 +1,5 @@
-// A slow model, written from the words of SPEC.md, and the sketches to try it on. It only uses the
-// program's code to hold a sketch.
-import graph
-import random
-import ./grid { Grid }
+// A slow model, written from the words of SPEC.md. It only uses the program's code to hold a
+// sketch.
 import ./sketch { Sketch, State }
 
 fn count_routes(maze: Sketch, from: Int, to: Int, edit visited: List<Int>) -> Int {
@@ -97,75 +94,5 @@ pub fn fits(maze: Sketch, sketch: Sketch) -> Bool {
 
 pub fn changed(take sketch: Sketch, index: Int, state: State) -> Sketch {
   sketch.set(index, state)
-  sketch
-}
-
-// Every sketch of up to six squares, and a sample of larger ones.
-pub fn sketches() -> List<Sketch> {
-  var all = small_sketches(), rng = random.new(1)
-  for _ in 0..150 {
-    grid = Grid { rows: rng.between(3, 5), columns: rng.between(3, 5) }
-    sketch = half_drawn(grid, 9, edit rng)
-    all.push(changed(sketch, rng.below(sketch.gaps.size), State.all[rng.below(3)]))
-  }
-
-  all
-}
-
-pub fn small_sketches() -> List<Sketch> {
-  var all = List<Sketch>()
-  for rows in 1..=6 {
-    for columns in 1..=6 / rows { all.append(every_sketch(Grid { rows, columns })) }
-  }
-
-  all
-}
-
-fn every_sketch(grid: Grid) -> List<Sketch> {
-  blank = Sketch.blank(grid)
-  var all: List<Sketch> = [blank]
-  for index in 0..blank.gaps.size {
-    all = all.flat_map(sketch => State.all.map(state => changed(sketch, index, state)))
-  }
-
-  all
-}
-
-// Some perfect maze, with this many of its gaps rubbed out.
-pub fn half_drawn(grid: Grid, undecided_count: Size, edit rng: random.Rng) -> Sketch {
-  var sketch = Sketch.blank(grid)
-  var areas = List.filled_by(grid.rows * grid.columns, square => square)
-  var order = List.filled_by(sketch.gaps.size, index => index)
-  rng.shuffle(edit order)
-  for index in order {
-    (kept, merged) = (areas[sketch.gaps[index].first], areas[sketch.gaps[index].second])
-    sketch.set(index, if kept == merged { :wall } else { :open })
-    areas = areas.map(area => if area == merged { kept } else { area })
-  }
-
-  for index in rng.sample(order, undecided_count) { sketch.set(index, :undecided) }
-  sketch
-}
-
-// Some perfect maze, with this many of its openings rubbed out, and then each wall that would only
-// make a loop. No other maze fits.
-pub fn with_one_maze(grid: Grid, rubbed_out: Size, edit rng: random.Rng) -> Sketch {
-  var sketch = half_drawn(grid, 0, edit rng), joined = graph.UnionFind.new()
-  indexes = List.filled_by(sketch.gaps.size, index => index)
-  for index in rng.sample(indexes.filter(i => sketch.gaps[i].state == :open), rubbed_out) {
-    sketch.set(index, :undecided)
-  }
-
-  for gap in sketch.gaps {
-    if gap.state == :open { _ = joined.union(gap.first, gap.second) }
-  }
-
-  for index in indexes {
-    gap = sketch.gaps[index]
-    if gap.state == :wall and joined.find(gap.first) == joined.find(gap.second) {
-      sketch.set(index, :undecided)
-    }
-  }
-
   sketch
 }

@@ -1,7 +1,5 @@
 // A sketch's text as README.md describes it, drawn without the program's help.
-import random
-import ./drawing { Drawing, Position }
-import ./sketch { Sketch }
+import ./drawing { Drawing }
 
 // Starts from a paper that has every wall, and then draws over it.
 pub fn picture(drawn: Drawing) -> Text {
@@ -45,32 +43,4 @@ pub fn column_letters(column: Int) -> Text {
 
 pub fn name(square: Int, columns: Int) -> Text {
   "{column_letters(square % columns)}{square / columns + 1}"
-}
-
-// It may have doors all round or none, and any mark that's allowed.
-pub fn with_doors_and_marks(sketch: Sketch, edit rng: random.Rng) -> Drawing {
-  (bottom, right) = (2 * sketch.grid.rows, 2 * sketch.grid.columns)
-  (door_chance, mark_chance) = (F64(rng.below(4)) / 3.0, F64(rng.below(4)) / 3.0)
-  var drawn = Drawing { sketch }
-  for down in 0..=bottom {
-    for across in 0..=right {
-      position = Position { down, across }
-      is_on_edge = down == 0 or down == bottom or across == 0 or across == right
-      if is_on_edge and (down + across) % 2 == 1 and rng.chance(door_chance) {
-        drawn.doors.add(position)
-      }
-
-      if down % 2 == 1 and across % 2 == 1 and rng.chance(mark_chance) {
-        mark = List.filled_by(3, _ => mark_character(edit rng)).utf8_lossy()
-        if not mark.is_blank() { drawn.marks[position] = mark }
-      }
-    }
-  }
-
-  drawn
-}
-
-fn mark_character(edit rng: random.Rng) -> u8 {
-  byte = u8(rng.between(' ', '~'))
-  if "+-|?".has(byte) or rng.chance(0.5) { ' ' } else { byte }
 }

@@ -3,7 +3,33 @@ import ./drawing
 import ./grid { Grid }
 import ./model
 import ./paper
+import ./samples { SmallLength }
 import ./tree
+
+const sample = """
+  +   +---+---+
+  | S     ?   |
+  +   + ? +---+
+  |       ? F
+  +---+---+---+
+  """
+
+fn label(open: u64, closed: u64) -> Text {
+  chance_label(Split { open: Nat.from_u64(open), closed: Nat.from_u64(closed) })
+}
+
+fn shown_around(line: Str, middle: Int) -> Str { line[middle - 1..middle + 2].trim() }
+
+// In a chart's lines, the middle of the piece that's `across` from the left is at
+// `left + step * across`.
+data Layout { left: Int, step: Int }
+
+fn layout(top_wall: [u8], columns: Int) -> Layout {
+  Layout {
+    left: top_wall.find('+') else panic("the top wall has corners"),
+    step: (top_wall.trim().size - 1) / (2 * columns),
+  }
+}
 
 expect total_line(Nat.from_u64(1)) == "1 perfect maze fits this sketch.\n"
 expect total_line(Nat.from_u64(100_352)) == "100,352 perfect mazes fit this sketch.\n"
@@ -18,22 +44,10 @@ test "only the gaps that were added are counted as drawn, with commas in thousan
     == "Drew 1,973 openings and 1,145 walls.\n"
 }
 
-fn label(open: u64, closed: u64) -> Text {
-  chance_label(Split { open: Nat.from_u64(open), closed: Nat.from_u64(closed) })
-}
-
 expect label(0, 5) == "no" and label(5, 0) == "yes"
 expect label(1, 2) == "33%" and label(2, 1) == "67%" and label(1, 7) == "13%"
 expect label(1, 199) == "1%" and label(1, 200) == "<1%"
 expect label(198, 1) == "99%" and label(199, 1) == ">99"
-
-const sample = """
-  +   +---+---+
-  | S     ?   |
-  +   + ? +---+
-  |       ? F
-  +---+---+---+
-  """
 
 test "the chart keeps what's drawn, and labels what isn't" {
   drawn = drawing.parse(sample)
@@ -58,16 +72,8 @@ test "a finished maze's chart has no chances to explain" {
     == "     A\n  +-----+\n1 |     |\n  +-----+\n\n1 perfect maze fits this sketch.\n"
 }
 
-// Its rows need two digits, and its columns two letters.
-fn large_sketch() -> Sketch {
-  var rng = random.new(11)
-  model.half_drawn(Grid { rows: 11, columns: 28 }, 300, edit rng)
-}
-
-fn shown_around(line: Str, middle: Int) -> Str { line[middle - 1..middle + 2].trim() }
-
 test "a large chart has each gap's own chance between its squares, under their names" {
-  sketch = large_sketch()
+  sketch = samples.large_sketch()
   found = counting.odds(sketch)
   lines = odds_chart(Drawing { sketch }, found).lines().map(line => line.pad_end(200))
   for column in 0..28 {
@@ -88,7 +94,7 @@ test "a large chart has each gap's own chance between its squares, under their n
 }
 
 test "a large table has each gap's own counts, whether or not it's decided" {
-  sketch = large_sketch()
+  sketch = samples.large_sketch()
   found = counting.odds(sketch)
   lines =
     counts_table(sketch, found).replace(",", "").lines().map(line => line.words().list().join(" "))
@@ -112,22 +118,17 @@ test "a number in a square doesn't run into the chance beside it" {
   expect odds_chart(drawn, counting.odds(drawn.sketch)).cut_text("\n\n").0 == expected
 }
 
-type SmallLength = Int where 1 <= it <= 6
-
 test "whatever the marks, each chance stands alone in its gap, and all else is as it was drawn" (
   rows: SmallLength,
   columns: SmallLength,
   seed: Int,
 ) {
   var rng = random.new(seed)
-  sketch = model.half_drawn(Grid { rows, columns }, rows * columns, edit rng)
-  drawn = paper.with_doors_and_marks(sketch, edit rng)
+  sketch = samples.half_drawn(Grid { rows, columns }, rows * columns, edit rng)
+  drawn = samples.with_doors_and_marks(sketch, edit rng)
   found = counting.odds(sketch)
   lines = odds_chart(drawn, found).lines().map(line => line.pad_end(100))
-
-  // The top wall's corners say how wide the chart is.
-  left = lines[1].find('+') else panic("the top wall has corners")
-  step = (lines[1].trim().size - 1) / (2 * columns)
+  Layout { left, step } = layout(lines[1], columns)
   for column in 0..columns {
     expect shown_around(lines[0], left + step * (2 * column + 1)) == paper.column_letters(column)
   }
@@ -154,14 +155,13 @@ test "the key has a star at each step of the route, and is otherwise the sketch 
   seed: Int,
 ) {
   var rng = random.new(seed)
-  sketch = model.half_drawn(Grid { rows, columns }, rows * columns, edit rng)
-  drawn = paper.with_doors_and_marks(sketch, edit rng)
+  sketch = samples.half_drawn(Grid { rows, columns }, rows * columns, edit rng)
+  drawn = samples.with_doors_and_marks(sketch, edit rng)
   route = model.route(tree.fit(sketch), rng.below(rows * columns), rng.below(rows * columns))
   var expected = drawn.chart_with_labels(sketch.gaps.map(_ => Text("?")))
     .lines()
     .map(line => line.pad_end(100).into_bytes())
-  left = expected[1].find('+') else panic("the top wall has corners")
-  step = (expected[1].trim().size - 1) / (2 * columns)
+  Layout { left, step } = layout(expected[1], columns)
   for i, a in route {
     for b in route[max(i - 1, 0)..i + 1] {
       (down, across) = (a / columns + b / columns + 1, a % columns + b % columns + 1)

@@ -1,10 +1,11 @@
 import random
 import ./grid { Grid }
 import ./model
+import ./samples
 import ./tree { Obstacle }
 
 test "the likely gaps are drawn if some maze has them all, and refused if none does" {
-  for sketch in model.sketches() {
+  for sketch in samples.sketches() {
     mazes = model.completions(sketch)
     if mazes.is_empty() {
       expect settle(sketch, 51) fails Obstacle { .. }
@@ -23,15 +24,15 @@ test "the likely gaps are drawn if some maze has them all, and refused if none d
 }
 
 test "settling at 100 leaves the very same mazes" {
-  for sketch in model.sketches() {
+  for sketch in samples.sketches() {
     mazes = model.completions(sketch)
     if not mazes.is_empty() { expect model.completions(settle(sketch, 100)) == mazes }
   }
 }
 
-test "on sketches too large to try every maze, it leaves the count as it was" {
+test "on sketches too large to try every maze, settling at 100 leaves the count as it was" {
   var rng = random.new(14)
-  sketch = model.half_drawn(Grid { rows: 20, columns: 17 }, each(100, 300, 500), edit rng)
+  sketch = samples.half_drawn(Grid { rows: 20, columns: 17 }, each(100, 300, 500), edit rng)
   settled = settle(sketch, 100)
   expect settled != sketch and counting.count(settled) == counting.count(sketch)
 }

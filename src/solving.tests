@@ -2,6 +2,7 @@ import random
 import ./counting
 import ./grid { Grid }
 import ./model
+import ./samples
 import ./tree { Obstacle }
 
 fn expect_as_in_model(sketch: Sketch, mazes: [Sketch], ends: Ends) {
@@ -16,7 +17,7 @@ fn expect_as_in_model(sketch: Sketch, mazes: [Sketch], ends: Ends) {
 }
 
 test "between any two squares, a route is decided just when every maze has the same one" {
-  for sketch in model.sketches() {
+  for sketch in samples.sketches() {
     mazes = model.completions(sketch)
     for start in 0..sketch.grid.square_count() {
       for end in 0..start { expect_as_in_model(sketch, mazes, Ends { start, end }) }
@@ -28,7 +29,7 @@ test "between any two squares, a route is decided just when every maze has the s
 test "in a larger sketch, a route is decided just when the odds say that all its gaps are open" {
   var rng = random.new(13), decided_count = 0
   for _ in 0..200 {
-    sketch = model.half_drawn(Grid { rows: 9, columns: 11 }, rng.below(50), edit rng)
+    sketch = samples.half_drawn(Grid { rows: 9, columns: 11 }, rng.below(50), edit rng)
     ends = Ends { start: rng.below(99), end: rng.below(99) }
     route = model.route(tree.fit(sketch), ends.start, ends.end)
     splits = counting.odds(sketch).splits

@@ -1,5 +1,6 @@
 import ./drawing
 import ./model
+import ./samples
 
 fn is_real(obstacle: Obstacle, sketch: Sketch) -> Bool {
   squares = obstacle.squares
@@ -23,7 +24,7 @@ fn is_real(obstacle: Obstacle, sketch: Sketch) -> Bool {
 }
 
 test "there's an obstacle just when no maze fits, and it's really there" {
-  for sketch in model.sketches() {
+  for sketch in samples.sketches() {
     mazes = model.completions(sketch)
     maze = fit(sketch) catch obstacle {
       expect mazes.is_empty() and is_real(obstacle, sketch)
