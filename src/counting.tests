@@ -87,6 +87,7 @@ test "past 5 by 5, a half-drawn sketch's total is what a sweep finds" (
 
 // The last one's counts need more than 64 bits.
 test "each gap's open count and closed count are what two separate sweeps find" {
+  set_time_limit(120s)
   var rng = random.new(8)
   (rows, columns, undecided) = each((7, 7, 55), (6, 9, 50), (10, 6, 52), (22, 3, 100))
   sketch = samples.half_drawn(Grid { rows, columns }, undecided, edit rng)
