@@ -27,6 +27,64 @@ test "a choice shows the new odds, and is saved along with the doors and marks" 
   })
 }
 
+test "a choice in the tenth row shows a wider chart if the marks need it" with scenarios {
+  text = """
+    +   +---+
+    |GO!?   |
+    + ? + ? +
+    |   ?   |
+    + ? + ? +
+    |   ?   |
+    +---+ ? +
+    |   ?   |
+    + ? + ? +
+    |   ? 7.|
+    + ? + ? +
+    |   ?   |
+    + ? + ? +
+    |   |   |
+    + ? + ? +
+    |   ?   |
+    + ? + ? +
+    |       |
+    + ? + ? +
+    |   ?END
+    +---+---+
+
+    """
+  stdout = """
+           A       B
+       +       +-------+
+     1 |  GO! 73%      |
+       +  73%  +  73%  +
+     2 |      60%      |
+       +  73%  +  73%  +
+     3 |      73%      |
+       +-------+  yes  +
+     4 |      73%      |
+       +  73%  +  73%  +
+     5 |      59%  7.  |
+       +  72%  +  72%  +
+     6 |      63%      |
+       +  81%  +  81%  +
+     7 |       |       |
+       +  81%  +  81%  +
+     8 |      58%      |
+       +  65%  +  65%  +
+     9 |               |
+       +  50%  +       +
+    10 |      50% END
+       +-------+-------+
+
+    An undecided gap shows its chance of being open, or yes or no if that's certain.
+    7,290 perfect mazes fit this sketch.
+
+    """
+  with_sketch(text, () => {
+    expect run_command("open sketch b10 B9") == CommandResult { stdout }
+  })
+}
+
 test "a choice that can't be made says why, and leaves the file alone" with scenarios {
   text = "+---+---+---+\r\n|       |   |\r\n+   +   + ? +\r\n|   ?   ?   |\r\n+---+---+---+"
   no_maze = "refused: with that choice no perfect maze fits, because"
@@ -48,6 +106,38 @@ test "an erasure succeeds even if no maze fits yet" with scenarios {
     expect result == CommandResult { stdout: run_command("count sketch").stdout }
     expect read_file("sketch") == walled_in
     expect_choice("erase sketch A1 B1", "1 perfect maze fits this sketch.")
+  })
+}
+
+test "a loop is named after each erasure, until one of its own gaps is erased" with scenarios {
+  text = """
+    +---+---+---+
+    |       |   |
+    +   +   +---+
+    |       ?   |
+    +---+---+---+
+
+    """
+  still_looped = """
+    0 perfect mazes fit this sketch.
+    That's because the openings make a loop, A1-A2-B2-B1-A1.
+
+    """
+  mended = """
+         A     B     C
+      +-----+-----+-----+
+    1 |    no     |     |
+      +     +     + yes +
+    2 |          yes    |
+      +-----+-----+-----+
+
+    An undecided gap shows its chance of being open, or yes or no if that's certain.
+    1 perfect maze fits this sketch.
+
+    """
+  with_sketch(text, () => {
+    expect run_command("erase sketch C1 C2") == CommandResult { stdout: still_looped }
+    expect run_command("erase sketch A1 B1") == CommandResult { stdout: mended }
   })
 }
 

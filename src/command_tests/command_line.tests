@@ -1,6 +1,6 @@
 // `blank`, the help, and mistakes that any command can meet.
 import server/scenarios { CommandResult, run_command }
-import ./helpers { blank_2_by_3, with_sketch }
+import ./helpers { blank_2_by_3, expect_error, with_sketch }
 
 test "blank prints a sketch to start from" with scenarios {
   with_sketch("", () => {
@@ -30,6 +30,16 @@ test "a sketch that can't be read is reported" with scenarios {
 
     expect run_command("count lost")
       == CommandResult { exit_code: 2, stderr: "mazes: lost: no such file or folder\n" }
+  })
+}
+
+test "an error's line number counts the blank lines above the sketch" with scenarios {
+  with_sketch("\n+---+---+\n|   ?   ?\n+---+---+\n", () => {
+    expect_error(
+      "count sketch",
+      2,
+      "line 3, column 9: the outer wall can't be undecided, so draw it or leave a door",
+    )
   })
 }
 

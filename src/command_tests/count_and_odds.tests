@@ -51,6 +51,42 @@ test "odds shows each chance, and the counts behind it" with scenarios {
   })
 }
 
+test "odds reads a sketch as an editor saved it, and lists the drawn gaps too" with scenarios {
+  text = """
+    +---+---+---+
+    |       ?   |
+    + ? + ? + ? +
+    |   ?   |   |
+    +---+---+---+
+
+    """
+  stdout = """
+         A     B     C
+      +-----+-----+-----+
+    1 |          yes    |
+      + 67% + 67% + yes +
+    2 |    67%    |     |
+      +-----+-----+-----+
+
+    An undecided gap shows its chance of being open, or yes or no if that's certain.
+    3 perfect mazes fit this sketch.
+
+    gap    sketch     open  closed  chance
+    A1 B1  open          3       0     yes
+    B1 C1  undecided     3       0     yes
+    A1 A2  undecided     2       1     67%
+    B1 B2  undecided     2       1     67%
+    C1 C2  undecided     3       0     yes
+    A2 B2  undecided     2       1     67%
+    B2 C2  wall          0       3      no
+
+    """
+  input = "\u{feff}\r\n" + text.replace("\n", "  \r\n")
+  with_sketch("", () => {
+    expect run_command("odds - --counts", input: input) == CommandResult { stdout }
+  })
+}
+
 test "odds and finish refuse a sketch that no maze fits, with the reason" with scenarios {
   stderr = "mazes: no perfect maze fits, because the walls cut off A1 from the other squares\n"
   with_sketch(walled_in, () => {

@@ -112,6 +112,40 @@ test "--at-least finds the one long route through two parts of a sketch" with sc
   })
 }
 
+test "a seed goes on giving the same long maze in a sketch of several parts" with scenarios {
+  text = """
+    +---+---+---+---+---+---+
+    | S ?       ?   ?   ?   |
+    + ? + ? + ? + ? + ? + ? +
+    |   ?   ?   ?   ?   ?   |
+    +---+---+---+---+---+ ? +
+    |   ?   ?   |   ?   ?   |
+    + ? + ? + ? + ? + ? + ? +
+    |   ?   ?   |   ?   ?   |
+    + ? + ? + ? + ? +   + ? +
+    | F ?   ?   ?   ?   ?   |
+    +---+---+---+---+---+---+
+
+    """
+  stdout = """
+    +---+---+---+---+---+---+
+    | S |       |           |
+    +   +   +   +   +---+   +
+    |       |           |   |
+    +---+---+---+---+---+   +
+    |   |       |           |
+    +   +   +   +   +---+---+
+    |       |   |   |       |
+    +   +---+   +   +   +---+
+    | F     |               |
+    +---+---+---+---+---+---+
+
+    """
+  with_sketch(text, () => {
+    expect run_command("finish sketch --seed 7 --at-least 22") == CommandResult { stdout }
+  })
+}
+
 test "--at-least takes a whole number from 1 up, and needs a whole mark at each end"
     with scenarios {
   with_sketch(marked_2_by_3, () => {
@@ -146,4 +180,18 @@ test "--at-least only refuses a decided route if it's too short" with scenarios 
       "the route is already decided, and has only 3 squares",
     )
   })
+}
+
+test "--at-least refuses a short route that's drawn, while other gaps are undecided"
+    with scenarios {
+  text = """
+    +---+---+---+
+    | S       F |
+    + ? + ? + ? +
+    |   ?   ?   |
+    +---+---+---+
+
+    """
+  reason = "the route is already decided, and has only 3 squares"
+  with_sketch(text, () => expect_error("finish sketch --at-least 4", 1, reason))
 }
