@@ -2,6 +2,7 @@
 # Runs the built program, $PROGRAM, on large sketches that only one maze fits. Each command takes a
 # second or two, and is allowed 10 seconds of the processor's time.
 set -eu
+. "$(dirname "$0")/helpers.sh"
 
 quickly() { (ulimit -t 10; exec "$PROGRAM" "$@"); }
 
@@ -12,9 +13,9 @@ quickly finish sketch > out
 tr '?' ' ' < sketch | cmp - out
 
 # All of a maze's walls are drawn, and none of its openings.
-"$PROGRAM" blank 1000 1000 | "$PROGRAM" finish - --seed 1 > maze
-sed '2~2s/    /   ?/g; 3~2s/   / ? /g' maze > sketch
-[ "$(tr -cd '?' < sketch | wc -c)" -eq 999999 ]
+sample_maze 1000 1000 > maze
+rub_out_openings < maze > sketch
+[ "$(undecided_count sketch)" -eq 999999 ]
 quickly finish sketch > out
 cmp maze out
 quickly count sketch > out

@@ -1,6 +1,7 @@
 #!/bin/sh
 # Settles sketches of up to 1000 by 1000 squares with the built program, $PROGRAM.
 set -eu
+. "$(dirname "$0")/helpers.sh"
 
 # Only the two gaps at each corner and the next two along the edges are 65% likely.
 "$PROGRAM" blank 30 30 > sketch
@@ -12,16 +13,12 @@ tail -n +3 out | cmp - odds
 # The likely openings would run all round the edge.
 "$PROGRAM" blank 30 30 > sketch
 cp sketch before
-code=0
-"$PROGRAM" settle sketch 60 > out 2> err || code=$?
-[ "$code" -eq 1 ]
-[ ! -s out ]
-grep -q 'the openings make a loop' err
+refused "the openings make a loop" settle sketch 60
 cmp before sketch
 
 # Once a maze's openings are drawn, its walls are all certain.
-"$PROGRAM" blank 1000 1000 | "$PROGRAM" finish - --seed 1 > maze
-sed '2,2000 { s/---/ ? /g; s/|/?/g; s/^?/|/; s/?$/|/; }' maze > sketch
+sample_maze 1000 1000 > maze
+rub_out_walls < maze > sketch
 timeout 60 "$PROGRAM" settle sketch 100 > out
 [ "$(head -n 1 out)" = "Drew 0 openings and 998,001 walls." ]
 cmp maze sketch

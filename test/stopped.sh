@@ -2,6 +2,7 @@
 # Stops the built program, $PROGRAM, soon after `settle` has changed a sketch whose odds take
 # several seconds. By then it has to have said what it drew.
 set -eu
+. "$(dirname "$0")/helpers.sh"
 
 "$PROGRAM" blank 44 44 > before
 cp before sketch
@@ -15,4 +16,4 @@ kill "$pid" 2> /dev/null || true
 wait "$pid" || true
 
 [ "$(head -n 1 out)" = "Drew 16 openings and 0 walls." ]
-[ "$(tr -cd '?' < sketch | wc -c)" -eq $((2 * 44 * 43 - 16)) ]
+[ "$(undecided_count sketch)" -eq $((2 * 44 * 43 - 16)) ]

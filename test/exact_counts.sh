@@ -1,5 +1,6 @@
 #!/bin/sh
-# Runs each command of the built program, $PROGRAM, on a sketch that fills most of a page.
+# Checks the counts and odds of the built program, $PROGRAM, on a 30 by 30 sketch, before and after
+# some choices, and then finishes it.
 set -eu
 
 "$PROGRAM" blank 30 30 > sketch
