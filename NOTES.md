@@ -7,7 +7,7 @@ None.
 1. A finished maze has exactly one route between any two squares. It keeps our walls, openings, doors and marks.
 2. The count is exactly the number of perfect mazes that fit our sketch, however large it is. Each gap's open and closed counts add up to it.
 3. Every maze that fits is as likely to be picked as any other. With `--at-least`, that goes for those whose route is long enough, and no other is picked.
-4. A choice is one wall, one opening, a whole route, or all that one `settle` draws. It's saved whole or not at all, and changes no other gap, door or mark.
+4. A choice is one wall, one opening, a whole route, or all that one `settle` draws. A choice or an erasure is saved whole or not at all, and changes no other gap, and no door or mark.
 5. A choice that leaves no maze is refused with a reason that's true, and our sketch stays as it was. Any other is accepted, unless it overrules what's drawn.
 6. `settle` only draws in undecided gaps that are likely enough, each the likelier way. At 100, it leaves the count as it was.
 7. The answer key is the one route from S to F in every maze that fits our sketch.
@@ -28,9 +28,9 @@ None.
 - Squares may be named in either case, and a gap's two in either order. Column AA comes after Z.
 - A wall or an opening has to be erased before it's overruled, so a mistyped square can't undo the child's work. Choosing it again is accepted, as long as some maze fits.
 - Erasing is never refused, even if no maze fits afterward, since mending a sketch may take several erasures.
-- A route has two or more corners, and each has to differ from the one before and share its row or column. It may pass a gap twice. If it crosses walls, the reason names the first that it meets.
-- For `settle`, a chance of just the percent is enough. If no gap is likely enough, it succeeds.
-- A choice that's accepted counts as saved, even if it had nothing to change.
+- A route has two or more corners, and each has to differ from the one before and share its row or column. It may pass a gap twice. If it crosses walls, the reason names the first that it meets, and says to erase it.
+- For `settle`, a chance of just the percent is enough. If no gap is likely enough, it succeeds. If the likely gaps don't fit together, it names the loop or the wall that they would make.
+- A choice or an erasure that's accepted counts as saved, even if it had nothing to change.
 - `wall`, `open`, `erase` and `route` save before they work out the new odds, so one that's stopped may have saved and printed nothing. Repeating it is harmless, whereas a second `settle` may draw more.
 
 ### Answers
